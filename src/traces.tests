@@ -1,0 +1,63 @@
+// Writes each hop as `address@time`, with | between a hop's replies and * for silence.
+fn outline(trace: Trace) -> Text {
+  trace.hops
+    .map(replies => {
+      if replies.is_empty() { return "*" }
+      replies.map(reply => "{reply.address}@{reply.time else 0}").join("|")
+    })
+    .join(" ")
+}
+
+const heading = "traceroute to origin.example (203.0.113.9), 30 hops max, 60 byte packets\n"
+
+test "reads Linux traceroute, keeping each router's quickest answer" {
+  traces = parse(
+    heading + """
+      # Saved during the incident.
+       1  gw.example (10.0.0.1)  0.412 ms  0.300 ms  0.350 ms
+       2  * * *
+       3  * 192.0.2.1 (192.0.2.1) [AS64500]  5.000 ms 192.0.2.2 <MPLS:L=1,E=0>  6.000 ms
+       4  203.0.113.9  9.500 ms *  9.250 ms
+      """
+  )
+  expect traces.size == 1 and traces[0].destination == addr.parse("203.0.113.9")
+  expect outline(traces[0]) == "10.0.0.1@0.300 * 192.0.2.1@5.000|192.0.2.2@6.000 203.0.113.9@9.250"
+  expect traces[0].hops[0][0].host == "gw.example" and traces[0].hops[2][0].host is none
+}
+
+test "reads BSD traceroute, which has no heading and continues a hop on the next line" {
+  traces = parse(" 1  2001:DB8:0::1  1.0 ms\r\n    b.example (2001:db8::2)  2.0 ms !\r\n")
+  expect outline(traces[0]) == "2001:db8::1@1.000|2001:db8::2@2.000"
+  expect traces[0].destination is none and not traces[0].was_rejected
+}
+
+test "a hop with no line is silent" {
+  expect outline(parse("2 192.0.2.1 1 ms\n5 192.0.2.2 2 ms")[0])
+    == "* 192.0.2.1@1.000 * * 192.0.2.2@2.000"
+}
+
+test "each heading begins a trace" {
+  traces = parse("\u{feff}{heading}1 192.0.2.1 1 ms\n\n$ traceroute x\n{heading}1 * * *\n")
+  expect traces.map(outline) == ["192.0.2.1@1.000", "*"]
+}
+
+test "only an error from the last hop to answer rejects the trace" {
+  expect parse("1 192.0.2.1 1 ms !H\n2 * * *")[0].was_rejected
+  expect not parse("1 192.0.2.1 1 ms !X\n2 192.0.2.2 2 ms")[0].was_rejected
+}
+
+test "a damaged trace is refused, with its line" {
+  expect parse("\n") fails BadTrace { line_number: 1, problem: :no_trace }
+  expect parse("\n{heading}{heading}1 *") fails BadTrace { line_number: 2, problem: :no_hops }
+  expect parse("1 *\n{heading}") fails BadTrace { line_number: 2, problem: :no_hops }
+  expect parse("1 *\nhello") fails BadTrace { line_number: 2, problem: :unknown_line }
+  expect parse("traceroute to x y") fails BadTrace { line_number: 1, problem: :bad_heading }
+  expect parse("2 *\n{each("0", "1", "2", "256")} *") fails BadTrace {
+    line_number: 2,
+    problem: :bad_hop_number,
+  }
+
+  expect parse(
+    each("1 host 1 ms", "1 1 ms", "1 192.0.2.1 -1 ms", "1 192.0.2.300 1 ms")
+  ) fails BadTrace { line_number: 1, problem: :bad_probe }
+}
