@@ -1,4 +1,4 @@
-// Reads the saved output of traceroute.
+// Reads the saved output of traceroute and of `mtr --report`.
 import addr { Addr }
 
 pub type Milliseconds = Decimal(3)
@@ -22,31 +22,37 @@ pub table Problem | message: Str {
   bad_heading     | "the heading has no destination address in parentheses"
   bad_hop_number  | "hop numbers must rise, and be from 1 to 255"
   bad_probe       | "expected an IP address, a time in ms or *"
+  bad_mtr_row     | "expected an IP address and mtr's columns (run mtr with -n, or with -b -w)"
 }
 
 pub data BadTrace { line_number: Int, problem: Problem }
+
+// mtr's columns can be chosen by its user, so its heading says where the best time is.
+type Format = traceroute | mtr(columns: List<Text>)
 
 // A hop's number is a packet's time to live, which is one byte.
 const max_hop_number = 255
 
 // Returns every trace in a file. Each heading begins a new one.
 pub fn parse(text: Str) -> List<Trace> {
-  var traces = List<Trace>(), heading_line = 1
+  var traces = List<Trace>(), heading_line = 1, format = Format.traceroute
   for index, line in text.trim_prefix("\u{feff}").lines() {
     words = line.words().list()
     if is_remark(words) { continue }
     line_number = index + 1
     heading = parse_heading(words) catch problem { fail BadTrace { line_number, problem } }
-    if heading is some(started) {
+    if heading is some((started, its_format)) {
       check_last_has_hops(traces, heading_line)
       traces.push(started)
       heading_line = line_number
+      format = its_format
       continue
     }
 
     // BSD prints its heading to standard error, so a saved trace may begin at its first hop.
     if traces.is_empty() { traces.push(Trace {}) }
-    traces[traces.size - 1].add_line(words) catch problem { fail BadTrace { line_number, problem } }
+    edit trace = traces[traces.size - 1]
+    trace.add_line(words, format) catch problem { fail BadTrace { line_number, problem } }
   }
 
   if traces.is_empty() { fail BadTrace { line_number: 1, problem: :no_trace } }
@@ -60,24 +66,32 @@ fn check_last_has_hops(traces: [Trace], heading_line: Int) {
   }
 }
 
-// Blank lines, comments, shell prompts and warnings say nothing about the route.
+// Blank lines, comments, shell prompts, warnings, dates and labels say nothing about the route.
 fn is_remark(words: [Str]) -> Bool {
   first = words.first() else return true
-  first.starts_with("#") or first is "$" | "traceroute:" | "traceroute6:"
+  first.starts_with("#") or first is "$" | "traceroute:" | "traceroute6:" | "Start:" | "[MPLS:"
 }
 
-// Returns an empty trace if the line is a heading.
-fn parse_heading(words: [Str]) -> Trace? {
+// Returns an empty trace and its format if the line is a heading.
+fn parse_heading(words: [Str]) -> (Trace, Format)? {
   match words {
     ["traceroute" | "traceroute6", "to", _, address, ..] => {
       destination = bracketed_address(address.trim_suffix(",")) else fail Problem.bad_heading
-      Trace { destination }
+      (Trace { destination }, :traceroute)
     }
+    ["HOST:", _, ..] => (Trace {}, :mtr(words[2..].map(word => "{word}")))
     else => none
   }
 }
 
-fn Trace.add_line(edit self, words: [Str]) {
+fn Trace.add_line(edit self, words: [Str], format: Format) {
+  match format {
+    :traceroute => @add_traceroute_line(words)
+    :mtr(columns) => @add_mtr_line(words, columns)
+  }
+}
+
+fn Trace.add_traceroute_line(edit self, words: [Str]) {
   if words[0].parse_digits(10) is some(number) {
     @start_hop(number)
     @add_probes(words[1..])
@@ -87,6 +101,38 @@ fn Trace.add_line(edit self, words: [Str]) {
   } else {
     fail Problem.unknown_line
   }
+}
+
+// Reads a row such as `3.|-- 192.0.2.1 0.0% 10 1.2 1.3 1.1 1.9 0.2`, or a further router below it.
+fn Trace.add_mtr_line(edit self, words: [Str], columns: [Text]) {
+  some(number) = words[0].trim_suffix("|--").strip_suffix(".")?.parse_digits(10) else {
+    (reply, _) = parse_responder(without_mtr_margin(words)) else fail Problem.unknown_line
+    if @hops.is_empty() { fail Problem.unknown_line }
+    @add_reply(reply)
+    return
+  }
+
+  @start_hop(number)
+  row = without_mtr_margin(words[1..])
+  if row is ["???", ..] { return }
+  (reply, word_count) = parse_responder(row) else fail Problem.bad_mtr_row
+  cells = row[word_count..]
+  if cells.size != columns.size { fail Problem.bad_mtr_row }
+  var time: Milliseconds? = none
+  if columns.find("Best") is some(best) {
+    time = parse_time(cells[best]) else fail Problem.bad_mtr_row
+  }
+
+  @add_reply(Reply { ..reply, time })
+}
+
+// Drops the tree that mtr draws before a router, and the AS number that -z adds.
+fn without_mtr_margin(words: [Str]) -> [Str] {
+  words[words.find_where(word => not is_mtr_margin(word)) else words.size..]
+}
+
+fn is_mtr_margin(word: Str) -> Bool {
+  word is "|" | "|--" | "`|--" | "AS???" or word.strip_prefix("AS")?.parse_digits(10) is not none
 }
 
 // A hop whose line is missing counts as silent, so that its neighbors don't look adjacent.

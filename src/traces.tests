@@ -61,3 +61,29 @@ test "a damaged trace is refused, with its line" {
     each("1 host 1 ms", "1 1 ms", "1 192.0.2.1 -1 ms", "1 192.0.2.300 1 ms")
   ) fails BadTrace { line_number: 1, problem: :bad_probe }
 }
+
+test "reads mtr reports" {
+  traces = parse("""
+    Start: 2027-01-08T10:00:00+0000
+    HOST: edge                  Loss%   Snt   Last   Avg  Best  Wrst StDev
+      1.|-- gw.example (10.0.0.1) 0.0%   10    0.5   0.4   0.3   0.6   0.1
+      2.|-- ???                 100.0    10    0.0   0.0   0.0   0.0   0.0
+      3.|-- 192.0.2.1           10.0%    10    5.5   5.4   5.1   5.6   0.1
+        |  `|-- 192.0.2.2
+            192.0.2.3
+        [MPLS: Lbl 24001 TC 0 S 1 TTL 1]
+    HOST: edge                  Best Loss%
+      1. AS64500  192.0.2.1      7.0  0.0%
+      2. AS???    ???            0.0 100.0
+    """)
+  expect traces.map(outline)
+    == ["10.0.0.1@0.300 * 192.0.2.1@5.100|192.0.2.2@0.000|192.0.2.3@0.000", "192.0.2.1@7.000 *"]
+}
+
+test "an mtr row needs an address and all of its columns" {
+  row = each("1.|-- gw.example 0.0% 1.0", "1.|-- 192.0.2.1 0.0%", "1.|-- 192.0.2.1 0.0% soon")
+  expect parse("HOST: edge Loss% Best\n{row}") fails BadTrace {
+    line_number: 2,
+    problem: :bad_mtr_row,
+  }
+}
