@@ -1,0 +1,46 @@
+fn ip(text: Str) -> Addr { addr.parse(text) else panic("that's an address") }
+
+test "the narrowest row decides an address's router and owner" {
+  directory = parse("""
+    Address, Router, Owner, Remark
+    192.0.2.0/24,,Wide,
+    192.0.2.128/25,,"Narrow, Inc.",
+    192.0.2.1, core ,,
+    2001:db8::1,core,,its other side
+    """)
+  expect directory.address_owner(ip("192.0.2.5")) == "Wide"
+  expect directory.address_owner(ip("192.0.2.200")) == "Narrow, Inc."
+  expect directory.address_owner(ip("198.51.100.1")) is none
+  expect directory.router_name(ip(each("192.0.2.1", "2001:db8::1"))) == "core"
+  expect directory.router_name(ip("192.0.2.2")) is none
+  expect directory.router_owner("core") == "Wide"
+}
+
+test "a router's own owner wins over that of the range an alias is in" {
+  directory =
+    parse("address,router,owner\n192.0.2.0/24,,Peer\n192.0.2.1,core,\n198.51.100.1,core,Us")
+  expect directory.router_owner("core") == "Us"
+}
+
+test "a private address is local unless the table lists its network" {
+  directory = parse("address,owner\n0.0.0.0/0,Others\n10.9.0.0/16,Us")
+  expect directory.is_local(ip(each("10.0.0.1", "192.168.1.1", "100.64.0.1", "fe80::1")))
+  expect not directory.is_local(ip(each("10.9.0.1", "192.0.2.1", "2001:db8::1")))
+}
+
+test "a table that's damaged or contradicts itself is refused, with its line" {
+  expect parse(each("", "192.0.2.1,core,Us", "address,name")) fails BadTable { line_number: 1, .. }
+  row = each(
+    "192.0.2.1,other,",
+    "192.0.2.1,,Them",
+    "192.0.2.2,core,Them",
+    "192.0.2.1/24,,Us",
+    "host,,Us",
+    "192.0.2.2,,",
+    "192.0.2.2,core",
+  )
+  expect parse("address,router,owner\n192.0.2.1,core,Us\n{row}") fails BadTable {
+    line_number: 3,
+    ..,
+  }
+}
