@@ -1,0 +1,132 @@
+// Turns a trace into a route: the places that it passed, named so that equal places may merge.
+import addr { Addr }
+import ./directory { Directory }
+import ./traces { Milliseconds, Reply, Trace }
+
+// Something that's known to be on a route.
+pub type Point =
+  | location(Text)
+  | router(Text)  // one that the table names
+  | address(Addr)
+  | local(location: Text, address: Addr)  // a private address, as seen from one location
+
+// Silent hops, with the points that answered just before and just after them.
+pub data Gap { before: List<Point>, length: Int, after: List<Point> }
+
+pub type Place =
+  | known(Point)
+  | gap(Gap)
+  // Silence at the end of a route. Its far end is unknown, so it belongs to that route alone.
+  | lost(route: Int, length: Int)
+
+// One hop that answered, or a whole stretch of silent ones. The location is hop 0.
+pub data Step { hop: Size, length: Size, places: List<Place> }
+
+pub data Sighting { hop: Int, point: Point, reply: Reply }
+
+pub data Route {
+  location: Text,
+  steps: List<Step>,
+  sightings: List<Sighting>,
+  // The destination's answers, of which there are none if the trace never arrived.
+  arrivals: List<Sighting>,
+}
+
+pub fn Place.is_silent(self) -> Bool { self is not :known(_) }
+
+// `number` has to be different for each route in a picture.
+pub fn Route.new(number: Int, location: Str, trace: Trace, directory: Directory) -> Route {
+  var hops: List<List<Point>> = [[:location(location)]], sightings = List<Sighting>()
+  for index, replies in trace.hops {
+    var points = List<Point>()
+    for reply in replies {
+      point = identify(reply.address, location, trace, directory)
+      points.push_unique(point)
+      sightings.push(Sighting { hop: index + 1, point, reply })
+    }
+
+    // The order in which a hop's routers answered mustn't keep two gaps apart.
+    hops.push(points.sorted_by(point => "{point}"))
+  }
+
+  arrivals = if trace.destination is some(address) {
+    destination = identify(address, location, trace, directory)
+    sightings.filter(sighting => sighting.point == destination)
+  } else {
+    sightings.filter(sighting => sighting.hop == trace.hops.size and not trace.was_rejected)
+  }
+
+  Route { location, steps: measure_gaps(number, hops), sightings, arrivals }
+}
+
+// The quickest round trip to the destination.
+pub fn Route.time(self) -> Milliseconds? {
+  @arrivals.filter_map(arrival => arrival.reply.time).min()
+}
+
+fn identify(address: Addr, location: Str, trace: Trace, directory: Directory) -> Point {
+  if directory.router_name(address) is some(name) { return :router(name) }
+  if directory.is_local(address) and trace.destination != address {
+    return :local(location, address)
+  }
+
+  :address(address)
+}
+
+// Whether a step says just what the hops that it covers recorded.
+spec fn is_faithful(step: Step, route: Int, hops: [List<Point>]) -> Bool {
+  end = step.hop + step.length
+  if step.length == 0 or end > hops.size { return false }
+  if not hops[step.hop].is_empty() {
+    return step.length == 1 and step.places == hops[step.hop].map(point => Place.known(point))
+  }
+
+  step.hop > 0
+    and not hops[step.hop - 1].is_empty()
+    and (every hop in step.hop..end { hops[hop].is_empty() })
+    and step.places.size == 1
+    and match step.places[0] {
+      :known(_) => false
+      :gap(gap) => end < hops.size
+        and not hops[end].is_empty()
+        and gap.length == step.length
+        and gap.before == hops[step.hop - 1]
+        and gap.after == hops[end]
+      :lost(owner, length) => end == hops.size and owner == route and length == step.length
+    }
+}
+
+// Makes a step of each hop that answered, and one of each stretch of silent hops.
+fn measure_gaps(route: Int, hops: [List<Point>]) -> List<Step> {
+  require not hops.is_empty() and not hops[0].is_empty()
+
+  // The steps cover every hop once, in order.
+  claim not result.is_empty() and result[0].hop == 0
+  claim every at in 1..result.size { result[at].hop == result[at - 1].hop + result[at - 1].length }
+  claim result[result.size - 1].hop + result[result.size - 1].length == hops.size
+  claim every step in result { is_faithful(step, route, hops) }
+
+  var steps = List<Step>(), hop: Size = 0
+  while hop < hops.size {
+    step = step_at(route, hops, hop)
+    hop += step.length
+    steps.push(step)
+  }
+
+  steps
+}
+
+fn step_at(route: Int, hops: [List<Point>], hop: Size) -> Step {
+  if not hops[hop].is_empty() {
+    return Step { hop, length: 1, places: hops[hop].map(point => Place.known(point)) }
+  }
+
+  some(length) = hops[hop..].find_where(points => not points.is_empty())
+    else return Step { hop, length: hops.size - hop, places: [:lost(route, hops.size - hop)] }
+
+  Step {
+    hop,
+    length,
+    places: [:gap(Gap { before: hops[hop - 1], length, after: hops[hop + length] })],
+  }
+}

@@ -1,0 +1,43 @@
+import ./sketches { letter, sketch_routes }
+
+fn outline(route: Route) -> Text {
+  route.steps.map(step => step.places.map(letter).join("|")).join(" ")
+}
+
+fn route_from(location: Str, text: Str, listed: Str = "address,router") -> Route {
+  Route(0, location, traces.parse(text)[0], directory.parse(listed))
+}
+
+test "each silent stretch becomes one measured step" {
+  expect sketch_routes(["* a * * c|b z", "a * * *", "* *"]).map(outline)
+    == ["0 * a ** b|c z", "1 a ***?", "2 **?"]
+}
+
+test "a gap's ends don't depend on which router answered first" {
+  [one, other] = sketch_routes(["a|b * z", "b|a * z"]) else panic("there are two")
+  expect one.steps[2] == other.steps[2]
+}
+
+test "a router's aliases are one point" {
+  listed = "address,router\n192.0.2.1,core\n10.0.0.1,core"
+  expect outline(route_from("ams", "1 192.0.2.1 1 ms 10.0.0.1 2 ms", listed)) == "ams core"
+}
+
+test "a private address is another router at each location, unless it's the destination" {
+  text = "traceroute to x (10.0.0.9)\n1 10.0.0.1 1 ms\n2 10.0.0.9 2 ms"
+  ams = route_from("ams", text)
+  fra = route_from("fra", text)
+  expect ams.steps[1] != fra.steps[1] and ams.steps[2] == fra.steps[2]
+  expect ams.steps[1] == route_from("ams", text).steps[1]
+}
+
+test "a trace arrives when its destination answers, by any alias" {
+  expect sketch_routes(["a b z", "a b", "a *"]).map(route => route.time() else 0) == [3, 0, 0]
+  listed = "address,router\n192.0.2.0/30,origin"
+  expect route_from("ams", "traceroute to x (192.0.2.1)\n1 192.0.2.2 7 ms", listed).time() == 7
+}
+
+test "with no heading, a trace arrives if its last hop answered without an error" {
+  expect route_from("ams", "1 192.0.2.1 7 ms").time() == 7
+  expect route_from("ams", each("1 192.0.2.1 7 ms !H", "1 192.0.2.1 7 ms\n2 *")).arrivals.is_empty()
+}

@@ -1,0 +1,40 @@
+// A short way to write traces in tests. In "a b|c * z", each word is a hop, each letter is a
+// router, | joins the routers of one hop, and * is silence. Every trace is sent to z.
+import ./directory
+import ./routes { Place, Route }
+import ./traces
+
+pub fn address(letter: Str) -> Text { "192.0.2.{Int(letter[0])}" }
+
+// The sketch as traceroute would have printed it. Hop n answers in n ms.
+pub fn printed(sketch: Str) -> Text {
+  var text = "traceroute to origin ({address("z")}), 30 hops max\n"
+  for index, hop in sketch.words().list() {
+    probes =
+      hop.split('|').map(word => if word == "*" { "*" } else { "{address(word)} {index + 1} ms" })
+    text.add("{index + 1} {probes.join(" ")}\n")
+  }
+
+  text
+}
+
+// The routes start from the locations 0, 1, 2 and so on.
+pub fn sketch_routes(sketches: [Str], owners: Str = "address,owner") -> List<Route> {
+  listed = directory.parse(owners)
+  var all = List<Route>()
+  for number, sketch in sketches {
+    all.push(Route(number, "{number}", traces.parse(printed(sketch))[0], listed))
+  }
+
+  all
+}
+
+// A router's letter, a location's name, or a star for each silent hop.
+pub fn letter(place: Place) -> Text {
+  match place {
+    :known(:address(found) | :local(_, found)) => "{Char(found.bytes()[3])}"
+    :known(:location(name) | :router(name)) => name
+    :gap(gap) => "*".repeat(gap.length)
+    :lost(_, length) => "*".repeat(length) + "?"
+  }
+}
