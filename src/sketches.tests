@@ -38,3 +38,28 @@ pub fn letter(place: Place) -> Text {
     :lost(_, length) => "*".repeat(length) + "?"
   }
 }
+
+// Generated traces have few routers, so they often overlap, loop and disagree about the order.
+pub table SampleHop | word: Str {
+  a                 | "a"
+  b                 | "b"
+  c                 | "c"
+  d                 | "d"
+  e                 | "e"
+  z                 | "z"
+  a_or_b            | "a|b"
+  c_or_d            | "d|c"
+  silent            | "*"
+  long_silence      | "* *"
+}
+
+pub data Sample { first: SampleHop, rest: SampleHops, is_slow: Bool }
+type SampleHops = List<SampleHop> where it.size <= 8
+pub type Samples = List<Sample> where 1 <= it.size <= 8
+
+pub fn Sample.sketch(self) -> Text { ([@first] + @rest).map(hop => hop.word).join(" ") }
+
+pub fn sample_routes(samples: [Sample], owners: Str = "address,owner") -> List<Route> {
+  texts = samples.map(sample => sample.sketch())
+  sketch_routes(texts.map(text => text[..]), owners)
+}
