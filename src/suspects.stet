@@ -1,0 +1,156 @@
+// Decides which traces are slow, and finds the links that only they use.
+import graph
+import ./network { Network }
+import ./routes { Place, Route, Step }
+import ./traces { Milliseconds }
+
+// A trace that's `unmeasured` neither accuses a link nor clears it.
+pub type Health = slow | healthy | unmeasured
+
+pub data Criteria { slow_locations: List<Text> = [], limit: Milliseconds? = none }
+
+pub fn Criteria.judge(self, route: Route) -> Health {
+  if @slow_locations.has(route.location) { return :slow }
+  limit = @limit else return :healthy
+
+  // Routers put off answering when they're busy, so only the destination's time is trusted.
+  time = route.time() else return :unmeasured
+  if time > limit { :slow } else { :healthy }
+}
+
+// Connected links that the same slow locations use, two or more of them, and no healthy trace does.
+pub data Stretch { links: List<Int>, locations: List<Text> }
+
+pub data Suspects {
+  is_suspect: List<Bool>,    // for each link
+  stretches: List<Stretch>,  // the most widely shared first
+}
+
+spec fn crosses(steps: [Step], from: Place, to: Place) -> Bool {
+  any at in 1..steps.size { steps[at - 1].places.has(from) and steps[at].places.has(to) }
+}
+
+spec fn is_crossed_by(
+  wanted: Health,
+  all: [Route],
+  healths: [Health],
+  from: Place,
+  to: Place,
+) -> Bool {
+  any at in 0..all.size {
+    at < healths.size and healths[at] == wanted and crosses(all[at].steps, from, to)
+  }
+}
+
+// Links are compared by their places and not their nodes, since a router may be drawn twice.
+pub fn find(merged: Network, all: [Route], healths: [Health]) -> Suspects {
+  require healths.size == all.size
+
+  claim result.is_suspect.size == merged.links.size
+  claim every at, link in merged.links {
+    result.is_suspect[at]
+      == (is_crossed_by(:slow, all, healths, merged.places[link.from], merged.places[link.to])
+        and not is_crossed_by(
+          :healthy,
+          all,
+          healths,
+          merged.places[link.from],
+          merged.places[link.to],
+        ))
+  }
+
+  slow = crossings(:slow, all, healths)
+  healthy = crossings(:healthy, all, healths)
+  var is_suspect = List<Bool>(), locations = List<List<Text>>()
+  for link in merged.links {
+    ends = (merged.places[link.from], merged.places[link.to])
+    is_only_slow = slow.has(ends) and not healthy.has(ends)
+    is_suspect.push(is_only_slow)
+    locations.push(
+      if is_only_slow { slow.get(ends)?.keys() else panic("it's crossed") } else { [] }
+    )
+  }
+
+  Suspects { is_suspect, stretches: shared_stretches(merged, locations) }
+}
+
+// The locations of the routes that go straight from one place to another.
+type Crossings = Map<(Place, Place), Set<Text>>
+
+fn crossings(wanted: Health, all: [Route], healths: [Health]) -> Crossings {
+  require healths.size == all.size
+  claim every from: Place, to: Place {
+    result.has((from, to)) == is_crossed_by(wanted, all, healths, from, to)
+  }
+
+  var found: Crossings = Map()
+  for at, route in all {
+    if healths[at] == wanted { add_route(edit found, route) }
+  }
+
+  found
+}
+
+fn add_route(edit found: Crossings, route: Route) {
+  claim every from: Place, to: Place {
+    found.has((from, to)) == ((old found).has((from, to)) or crosses(route.steps, from, to))
+  }
+
+  for at in 1..route.steps.size {
+    invariant every from: Place, to: Place {
+      found.has((from, to))
+        == ((old found).has((from, to))
+          or crosses(route.steps[..min(at, route.steps.size)], from, to))
+    }
+
+    add_step(edit found, route.steps[at - 1].places, route.steps[at].places, route.location)
+  }
+}
+
+fn add_step(edit found: Crossings, starts: [Place], ends: [Place], location: Str) {
+  claim every from: Place, to: Place {
+    found.has((from, to)) == ((old found).has((from, to)) or (starts.has(from) and ends.has(to)))
+  }
+
+  for row, start in starts {
+    invariant every from: Place, to: Place {
+      found.has((from, to))
+        == ((old found).has((from, to)) or (starts[..row].has(from) and ends.has(to)))
+    }
+
+    spec before = found
+    for column, end in ends {
+      invariant every from: Place, to: Place {
+        found.has((from, to))
+          == (before.has((from, to)) or (from == start and ends[..column].has(to)))
+      }
+
+      _ = found.get_or_insert((start, end), Set()).add(location)
+    }
+  }
+}
+
+// `locations` has the slow locations that use each suspect link, and none for the other links.
+fn shared_stretches(merged: Network, locations: [List<Text>]) -> List<Stretch> {
+  var joined = graph.UnionFind.new()
+  var first_at_node = Map<(Int, List<Text>), Int>()
+  var shared = List<Int>()
+  for node in merged.order {
+    for number in merged.outgoing[node] {
+      if locations[number].size < 2 { continue }
+      shared.push(number)
+      for end in [node, merged.links[number].to] {
+        _ = joined.union(
+          number,
+          first_at_node.get_or_insert((end, locations[number].sorted()), number),
+        )
+      }
+    }
+  }
+
+  labels = joined.labels(merged.links.size)
+  shared
+    .group_by(number => labels[number])
+    .map((_, links) => Stretch { links, locations: locations[links[0]].sorted() })
+    .sorted_by(stretch => (-stretch.locations.size, -stretch.links.size))
+}
