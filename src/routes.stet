@@ -64,6 +64,11 @@ pub fn Route.time(self) -> Milliseconds? {
   @arrivals.filter_map(arrival => arrival.reply.time).min()
 }
 
+// The destinations that at least one route reached.
+pub fn destinations(all: [Route]) -> Set<Place> {
+  Set.of(all.flat_map(route => route.arrivals.map(arrival => Place.known(arrival.point))))
+}
+
 fn identify(address: Addr, location: Str, trace: Trace, directory: Directory) -> Point {
   if directory.router_name(address) is some(name) { return :router(name) }
   if directory.is_local(address) and trace.destination != address {

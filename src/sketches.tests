@@ -63,3 +63,12 @@ pub fn sample_routes(samples: [Sample], owners: Str = "address,owner") -> List<R
   texts = samples.map(sample => sample.sketch())
   sketch_routes(texts.map(text => text[..]), owners)
 }
+
+// A table in which Access owns a, Bridge owns b and c, Detour owns d and Origin owns z.
+pub const sample_owners = """
+  address,owner
+  192.0.2.97,Access
+  192.0.2.98/31,Bridge
+  192.0.2.100,Detour
+  192.0.2.122,Origin
+  """
