@@ -58,6 +58,12 @@ pub fn Network.successors(self, node: Int) -> List<Int> {
   @outgoing[node].map(link => @links[link].to)
 }
 
+pub fn Network.routes_through(self, node: Int) -> List<Int> {
+  var found = (@incoming[node] + @outgoing[node]).flat_map(link => @links[link].routes).sorted()
+  found.dedup()
+  found
+}
+
 type Nodes {
   places: List<Place> = [],
   by_place: Map<Place, List<Int>> = Map(),
