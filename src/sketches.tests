@@ -2,6 +2,8 @@
 // router, | joins the routers of one hop, and * is silence. Every trace is sent to z.
 import ./directory
 import ./routes { Place, Route }
+import ./survey { Location, Survey }
+import ./suspects { Criteria }
 import ./traces
 
 pub fn address(letter: Str) -> Text { "192.0.2.{Int(letter[0])}" }
@@ -72,3 +74,15 @@ pub const sample_owners = """
   192.0.2.100,Detour
   192.0.2.122,Origin
   """
+
+// The locations are named 0, 1, 2 and so on, and `slow` lists those that are slow.
+pub fn sketch_survey(sketches: [Str], slow: [Int] = []) -> Survey {
+  locations = List.filled_by(sketches.size, at => Location {
+    name: "{at}",
+    traces: traces.parse(printed(sketches[at])),
+  })
+
+  Survey(locations, directory.parse(sample_owners), Criteria {
+    slow_locations: slow.map(at => "{at}"),
+  })
+}
