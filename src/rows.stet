@@ -5,6 +5,11 @@ import ./tracks { Tracks }
 // How far something reaches from its own y, in pixels.
 pub data Extent { above: Int = 0, below: Int = 0 }
 
+pub fn Extent.cover(edit self, other: Extent) {
+  @above = max(@above, other.above)
+  @below = max(@below, other.below)
+}
+
 pub data Rows {
   of_track: List<Int>,
   // The top and the bottom of each group. The highest top is at 0.

@@ -86,3 +86,9 @@ pub fn sketch_survey(sketches: [Str], slow: [Int] = []) -> Survey {
     slow_locations: slow.map(at => "{at}"),
   })
 }
+
+pub fn sample_survey(samples: [Sample]) -> Survey {
+  texts = samples.map(sample => sample.sketch())
+  slow = List.filled_by(samples.size, at => at).filter(at => samples[at].is_slow)
+  sketch_survey(texts.map(text => text[..]), slow)
+}
