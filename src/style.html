@@ -1,0 +1,20 @@
+<style>
+text { font: 12px "DejaVu Sans Mono", Menlo, Consolas, monospace; fill: #1c2430 }
+.title, .owner { font-weight: bold }
+.detail { font-size: 10px; fill: #566273 }
+.owner { fill: #46536a }
+.band rect { stroke: #1c2430; stroke-opacity: .1 }
+.card rect { fill: #fff; stroke: #9aa5b5 }
+.card.location rect { stroke: #2166ac; stroke-width: 1.5 }
+.card.slow_location rect { fill: #fff1ee; stroke: #d62f1f; stroke-width: 1.5 }
+.card.destination rect { stroke: #1c2430; stroke-width: 2.5 }
+.card.gap rect { fill: #f4f5f7; stroke: #667285; stroke-dasharray: 4 3 }
+.card.gap .title { font-weight: normal; font-style: italic }
+.suspect { fill: #ffeba3; stroke: #ffeba3; stroke-width: 6 }
+.suspect.shared { fill: #ffc400; stroke: #ffc400; stroke-width: 11 }
+.trace path { fill: none; stroke-width: 2.6 }
+.trace .possible { stroke-width: 1 }
+.trace .silent { stroke-dasharray: 4 4 }
+.traces:hover .trace:not(:hover) { opacity: .2 }
+.trace:hover path { stroke-width: 4 }
+</style>
