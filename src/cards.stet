@@ -4,7 +4,7 @@ import ./routes { Place, Point, Sighting }
 import ./survey { Survey }
 import ./traces { Milliseconds }
 
-pub type Kind = location | slow_location | router | destination | gap
+pub type Kind = slow_location | healthy_location | unmeasured_location | router | destination | gap
 
 pub data Card { kind: Kind, title: Text, detail: Text, tooltip: Text }
 
@@ -63,8 +63,15 @@ fn time_text(time: Milliseconds?) -> Text {
 fn location_card(known: Survey, node: Int, name: Str, names: [Text]) -> Card {
   own = known.network.routes_through(node)
   slow_count = own.count(route => known.healths[route] == :slow)
+  is_measured = own.any(route => known.healths[route] != :unmeasured)
   Card {
-    kind: if slow_count > 0 { :slow_location } else { :location },
+    kind: if slow_count > 0 {
+      :slow_location
+    } else if is_measured {
+      :healthy_location
+    } else {
+      :unmeasured_location
+    },
     title: name,
     detail: if own is [only] {
       outcome(known, only)

@@ -9,7 +9,7 @@ fn faces(known: Survey) -> List<Text> {
 
 test "cards measure gaps, and say how each trace ended" {
   expect faces(sketch_survey(["* * z", "*"], slow: [1])) == [
-    "location/0/healthy, 3 ms",
+    "healthy_location/0/healthy, 3 ms",
     "gap/2 silent hops/○ ○",
     "destination/192.0.2.122/",
     "slow_location/1/slow, didn't arrive",
@@ -34,4 +34,13 @@ test "cards sum up a location's traces and a router's aliases" {
     "destination/origin/2 addresses",
   ]
   expect describe(known)[0].tooltip == "ams #1: healthy, 20.5 ms\nams #2: slow, 200 ms"
+}
+
+test "a location that couldn't be timed doesn't look healthy" {
+  known = Survey(
+    [Location { name: "ams", traces: traces.parse("1 *") }],
+    directory.Directory(),
+    Criteria { limit: 99 },
+  )
+  expect faces(known)[0] == "unmeasured_location/ams/unmeasured, didn't arrive"
 }

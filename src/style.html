@@ -5,7 +5,8 @@ text { font: 12px "DejaVu Sans Mono", Menlo, Consolas, monospace; fill: #1c2430 
 .owner { fill: #46536a }
 .band rect { stroke: #1c2430; stroke-opacity: .1 }
 .card rect { fill: #fff; stroke: #9aa5b5 }
-.card.location rect { stroke: #2166ac; stroke-width: 1.5 }
+.card.healthy_location rect { stroke: #2166ac; stroke-width: 1.5 }
+.card.unmeasured_location rect { stroke: #7a8494; stroke-width: 1.5 }
 .card.slow_location rect { fill: #fff1ee; stroke: #d62f1f; stroke-width: 1.5 }
 .card.destination rect { stroke: #1c2430; stroke-width: 2.5 }
 .card.gap rect { fill: #f4f5f7; stroke: #667285; stroke-dasharray: 4 3 }
