@@ -1,25 +1,155 @@
-// Puts the whole SVG file together.
+// Puts the whole SVG file together: a heading and a key, the diagram, and the findings below it.
 import markup
+import unicode/wrapping
 import ./cards
 import ./diagram
-import ./layout
+import ./layout { Layout, text_width }
+import ./summary
 import ./survey { Survey }
 
 const style: Html = embed "style.html"
 const margin = 28
+const min_width = 860
+const line_height = 20
+
+// A page that's filled from the top down. `y` is how much of it has been used.
+type Page { width: Int, y: Int = 0, parts: List<Html> = [] }
 
 pub fn svg(known: Survey) -> Text {
   faces = cards.describe(known)
   drawn = layout.arrange(known, faces)
-  width = drawn.width + 2 * margin
-  height = drawn.height + 2 * margin
-  page: Html = """
+  heading = summary.heading(known)
+  var page = Page { width: max(max(drawn.width, min_width), text_width(heading, 20)), y: 16 }
+  page.parts.push("<text class=\"heading\" y=\"{page.y}\">{heading}</text>\n")
+  page.y += 4
+  page.add_paragraph(summary.tally(known))
+  page.add_key()
+
+  page.y += margin
+  page.parts.push("""
+    <g transform="translate(0 {page.y})">
+    {diagram.draw(known, faces, drawn)}{stretch_badges(known, drawn)}{parallel_tags(known, drawn)}</g>
+
+    """)
+  page.y += drawn.height
+  page.add_findings(known)
+
+  width = page.width + 2 * margin
+  height = page.y + 2 * margin
+  file: Html = """
     <svg xmlns="http://www.w3.org/2000/svg" width="{width}" height="{height}" viewBox="0 0 {width} {height}">
     {style}<rect width="{width}" height="{height}" fill="#fff"/>
     <g transform="translate({margin} {margin})">
-    {diagram.draw(known, faces, drawn)}</g>
+    {page.parts}</g>
     </svg>
 
     """
-  page.xml()
+  file.xml()
+}
+
+fn Page.add_paragraph(edit self, text: Str, indent: Int = 0) {
+  for line in wrapping.at_spaces(text, F64(@width - indent), part => F64(text_width(part, 12))) {
+    @y += line_height
+    @parts.push("<text x=\"{indent}\" y=\"{@y}\">{line}</text>\n")
+  }
+}
+
+fn Page.add_subheading(edit self, text: Str) {
+  @y += 2 * line_height
+  @parts.push("<text class=\"title\" y=\"{@y}\">{text}</text>\n")
+}
+
+fn Page.add_key(edit self) {
+  slow = diagram.trace_color(:slow, 0)
+  healthy = diagram.trace_color(:healthy, 0)
+  gray = diagram.trace_color(:unmeasured, 1)
+  entries: List<(Html, Str)> = [
+    (sample_line("direct", slow), "slow trace"),
+    (sample_line("direct", healthy), "healthy trace"),
+    (sample_line("silent", gray), "silent hops"),
+    (sample_line("possible", gray), "possible link"),
+    (sample_highlight("suspect"), "used by one slow location and no healthy trace"),
+    (sample_highlight("suspect shared"), "used by several, and no healthy trace"),
+  ]
+
+  var x = 0
+  @y += line_height + 4
+  for (sample, meaning) in entries {
+    width = 40 + text_width(meaning, 12)
+    if x + width > @width {
+      x = 0
+      @y += line_height
+    }
+
+    @parts.push(
+      "<g transform=\"translate({x} {@y})\">{sample}<text x=\"40\">{meaning}</text></g>\n"
+    )
+    x += width + 24
+  }
+}
+
+fn sample_line(class: Str, color: Str) -> Html {
+  "<g class=\"sample\" stroke=\"{color}\"><path class=\"{class}\" d=\"M0,-4 H32\"/></g>"
+}
+
+fn sample_highlight(class: Str) -> Html {
+  "<line class=\"{class}\" y1=\"-4\" x2=\"32\" y2=\"-4\"/>"
+}
+
+fn Page.add_findings(edit self, known: Survey) {
+  if known.healths.has(:slow) {
+    @add_subheading("Stretches that slow locations have in common")
+    if known.suspects.stretches.is_empty() {
+      @add_paragraph("None. No two slow locations share a link that every healthy trace avoids.")
+    }
+  }
+
+  for at, stretch in known.suspects.stretches {
+    @y += 2
+    @parts.push(badge(at + 1, 10, @y + line_height - 4))
+    @add_paragraph(summary.stretch(known, stretch), indent: 28)
+  }
+
+  if not known.parallels.is_empty() { @add_subheading("Parallel paths") }
+  for parallel in known.parallels { @add_paragraph(summary.parallel(known, parallel)) }
+}
+
+fn badge(number: Int, x: Int, y: Int) -> Html {
+  "<g class=\"badge\"><circle cx=\"{x}\" cy=\"{y}\" r=\"10\"/><text x=\"{x}\" y=\"{y + 4}\">{number}</text></g>\n"
+}
+
+// Each stretch's number sits on its first link's highlight, just above the strands.
+fn stretch_badges(known: Survey, drawn: Layout) -> List<Html> {
+  var badges = List<Html>()
+  for at, stretch in known.suspects.stretches {
+    link = stretch.links[0]
+    [from, to, ..] = drawn.courses[link] else panic("a course has two ends")
+    lift = known.network.links[link].routes.size * layout.strand_pitch / 2 + 12
+    badges.push(badge(at + 1, (from.right + to.left) / 2, (from.y + to.y) / 2 - lift))
+  }
+
+  badges
+}
+
+// A label on the top edge of each card where parallel paths split or rejoin.
+fn parallel_tags(known: Survey, drawn: Layout) -> List<Html> {
+  splits = Set.of(known.parallels.map(parallel => parallel.split))
+  rejoins = Set.of(known.parallels.map(parallel => parallel.rejoin))
+  splits.union(rejoins).map(node => {
+    word = if not rejoins.has(node) {
+      "split"
+    } else if splits.has(node) {
+      "rejoin, split"
+    } else {
+      "rejoin"
+    }
+
+    width = text_width(word, 9) + 8
+    box = drawn.cards[node]
+    tag: Html = """
+      <g class="tag" transform="translate({box.right - width - 4} {box.top - 8})"><rect width="{width}" height="12" rx="4"/><text x="4" y="9">{word}</text></g>
+
+      """
+    tag
+  })
 }

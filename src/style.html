@@ -13,9 +13,14 @@ text { font: 12px "DejaVu Sans Mono", Menlo, Consolas, monospace; fill: #1c2430 
 .card.gap .title { font-weight: normal; font-style: italic }
 .suspect { fill: #ffeba3; stroke: #ffeba3; stroke-width: 6 }
 .suspect.shared { fill: #ffc400; stroke: #ffc400; stroke-width: 11 }
-.trace path { fill: none; stroke-width: 2.6 }
-.trace .possible { stroke-width: 1 }
-.trace .silent { stroke-dasharray: 4 4 }
+.heading { font-size: 20px; font-weight: bold }
+.badge circle { fill: #1c2430; stroke: #fff }
+.badge text { fill: #ffc400; font-size: 11px; font-weight: bold; text-anchor: middle }
+.tag rect { fill: #46536a }
+.tag text { fill: #fff; font-size: 9px }
+.trace path, .sample path { fill: none; stroke-width: 2.6 }
+.trace .possible, .sample .possible { stroke-width: 1 }
+.trace .silent, .sample .silent { stroke-dasharray: 4 4 }
 .traces:hover .trace:not(:hover) { opacity: .2 }
 .trace:hover path { stroke-width: 4 }
 </style>

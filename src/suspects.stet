@@ -19,6 +19,7 @@ pub fn Criteria.judge(self, route: Route) -> Health {
 }
 
 // Connected links that the same slow locations use, two or more of them, and no healthy trace does.
+// Each link comes after those that lead to it.
 pub data Stretch { links: List<Int>, locations: List<Text> }
 
 pub data Suspects {

@@ -1,0 +1,66 @@
+// The findings, in sentences.
+import ./cards
+import ./parallels { Parallel }
+import ./routes
+import ./survey { Survey }
+import ./suspects { Health, Stretch }
+
+pub fn heading(known: Survey) -> Text {
+  count = Set.of(known.routes.map(route => route.location)).size
+  origins = "Routes from {count.with_noun("location", "locations")}"
+  match routes.destinations(known.routes).keys() {
+    [] => "{origins}, none of which arrived"
+    [only] => "{origins} to {cards.title(only)}"
+    several => "{origins} to {several.size} destinations"
+  }
+}
+
+// Such as "9 traces: 4 slow, 5 healthy."
+pub fn tally(known: Survey) -> Text {
+  counts = Health.all
+    .filter(health => known.healths.has(health))
+    .map(health => "{known.healths.count(other => other == health)} {health.name}")
+  caution = if not known.healths.has(:slow) {
+    " With no slow trace, nothing is highlighted."
+  } else if not known.healths.has(:healthy) {
+    " With no healthy trace to compare, all that the slow ones use is highlighted."
+  } else {
+    ""
+  }
+
+  "{known.routes.size.with_noun("trace", "traces")}: {counts.join(", ")}.{caution}"
+}
+
+pub fn stretch(known: Survey, found: Stretch) -> Text {
+  links = found.links.map(link => known.network.links[link])
+  sources = Set.of(links.map(link => link.from))
+  targets = Set.of(links.map(link => link.to))
+
+  // An arrow always means a direct link, so a stretch that forks is only named by its ends.
+  course = if sources.size == links.size and targets.size == links.size {
+    ([links[0].from] + links.map(link => link.to)).map(node => name(known, node)).join(" → ")
+  } else {
+    "Paths from {names(known, sources.difference(targets))} to {names(known, targets.difference(sources))}"
+  }
+
+  "{course}, used by {found.locations.size} of {slow_location_count(known)} slow locations: {found.locations.join(", ")}"
+}
+
+pub fn parallel(known: Survey, found: Parallel) -> Text {
+  "{found.ways} paths split at {name(known, found.split)} and rejoin at {name(known, found.rejoin)}"
+}
+
+fn slow_location_count(known: Survey) -> Int {
+  var locations = Set<Text>()
+  for at, route in known.routes {
+    if known.healths[at] == :slow { _ = locations.add(route.location) }
+  }
+
+  locations.size
+}
+
+fn names(known: Survey, nodes: Set<Int>) -> Text {
+  nodes.map(node => name(known, node)).join(" or ")
+}
+
+fn name(known: Survey, node: Int) -> Text { cards.title(known.network.places[node]) }
