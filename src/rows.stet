@@ -21,12 +21,12 @@ const band_padding = Extent { above: 32, below: 12 }
 const spacing = 14
 const rounds = 120
 
-// A link inside a band pulls harder than one that leaves it, which keeps the band compact.
-const pull_inside_band = 6
-
 data Pull { toward: Int, strands: Int }
 
 // `order` has the tracks from top to bottom, and `extents` has the room that each one needs.
+//
+// Each group is settled by itself, and then moves as one piece. If outside links could stretch a
+// band, it would push its neighbors away, whose links would stretch it further, without end.
 pub fn place(
   merged: Network,
   laid: Tracks,
@@ -37,48 +37,56 @@ pub fn place(
   pulls = find_pulls(merged, laid)
   groups = order.group_by(track => laid.all[track].group)
   var ys = List.filled(laid.all.size, 0), of_group = List.filled(laid.groups.size, (0, 0))
+  for group, members in groups {
+    if members.size > 1 { settle_group(edit ys, members, laid, pulls, extents) }
+    of_group[group] =
+      bounds(members, ys, extents, if group < band_count { band_padding } else { Extent {} })
+  }
+
   for _ in 0..rounds {
-    for group, members in groups {
-      if members.size == 1 { continue }
-      slots = members.map(track => Slot {
-        first_column: laid.all[track].first_column,
-        last_column: laid.all[track].last_column,
-        extent: extents[track],
-        wanted: ys[track] + drift([track], pulls, ys, other => if laid.all[other].group == group {
-          pull_inside_band
-        } else {
-          1
-        }),
-      })
-
-      for at, y in stack(slots) { ys[members[at]] = y }
-    }
-
-    // Each group then moves as one piece, whose own y is its top.
-    slots = groups.map((group, members) => {
-      (top, bottom) =
-        bounds(members, ys, extents, if group < band_count { band_padding } else { Extent {} })
-      of_group[group] = (top, bottom)
+    // A group's own y is its top.
+    tops = stack(groups.map((group, members) => {
+      (top, bottom) = of_group[group]
       Slot {
         first_column: laid.groups[group].first_column,
         last_column: laid.groups[group].last_column,
         extent: Extent { below: bottom - top },
-        wanted: top
-          + drift(members, pulls, ys, other => if laid.all[other].group == group { 0 } else { 1 }),
+        wanted: top + drift(members, pulls, ys, other => laid.all[other].group != group),
       }
-    })
+    }))
 
-    tops = stack(slots)
-    highest = tops.min() else 0
     for at, group in groups.keys() {
       (top, bottom) = of_group[group]
-      shift = tops[at] - highest - top
+      shift = tops[at] - top
       of_group[group] = (top + shift, bottom + shift)
       for track in laid.groups[group].tracks { ys[track] += shift }
     }
   }
 
   Rows { of_track: ys, of_group }
+}
+
+fn settle_group(
+  edit ys: [Int],
+  members: [Int],
+  laid: Tracks,
+  pulls: [List<Pull>],
+  extents: [Extent],
+) {
+  for _ in 0..rounds {
+    slots = members.map(number => {
+      track = laid.all[number]
+      Slot {
+        first_column: track.first_column,
+        last_column: track.last_column,
+        extent: extents[number],
+        wanted: ys[number]
+          + drift([number], pulls, ys, other => laid.all[other].group == track.group),
+      }
+    })
+
+    for at, y in stack(slots) { ys[members[at]] = y }
+  }
 }
 
 fn find_pulls(merged: Network, laid: Tracks) -> List<List<Pull>> {
@@ -97,13 +105,13 @@ fn find_pulls(merged: Network, laid: Tracks) -> List<List<Pull>> {
 
 // How far some tracks would move together. It's only half of the way to their neighbors, since
 // those are moving too.
-fn drift(members: [Int], pulls: [List<Pull>], ys: [Int], strength: fn(Int) -> Int) -> Int {
+fn drift(members: [Int], pulls: [List<Pull>], ys: [Int], is_felt: fn(Int) -> Bool) -> Int {
   var total = 0, total_weight = 0
   for track in members {
     for pull in pulls[track] {
-      weight = pull.strands * strength(pull.toward)
-      total += weight * (ys[pull.toward] - ys[track])
-      total_weight += weight
+      if not is_felt(pull.toward) { continue }
+      total += pull.strands * (ys[pull.toward] - ys[track])
+      total_weight += pull.strands
     }
   }
 
@@ -121,18 +129,29 @@ fn bounds(members: [Int], ys: [Int], extents: [Extent], padding: Extent) -> (Int
 data Slot { first_column: Int, last_column: Int, extent: Extent, wanted: Int }
 
 // Returns a y for each slot, near the one that it wants, and below the earlier slots in its
-// columns. Pushing the slots down makes room, and so does pushing them up, so the average of the
-// two does.
+// columns. Together they reach from 0 down to the least height that their order allows.
 fn stack(slots: [Slot]) -> List<Int> {
+  highest = push_down(slots.map(slot => Slot { ..slot, wanted: slot.extent.above }))
+  height = List.filled_by(slots.size, at => highest[at] + slots[at].extent.below).max() else 0
+  lowest = push_up(slots.map(slot => Slot { ..slot, wanted: height - slot.extent.below }))
+
+  // All four of these keep the slots apart, and so do their averages, minimums and maximums.
+  lowered = push_down(slots)
+  raised = push_up(slots)
+  List.filled_by(
+    slots.size,
+    at => (lowered[at] + raised[at]).floor_div(2).clamp(highest[at], lowest[at]),
+  )
+}
+
+fn push_up(slots: [Slot]) -> List<Int> {
   upside_down = slots.reversed().map(slot => Slot {
     ..slot,
     extent: Extent { above: slot.extent.below, below: slot.extent.above },
     wanted: -slot.wanted,
   })
 
-  lowered = push_down(slots)
-  raised = push_down(upside_down).reversed()
-  List.filled_by(slots.size, at => (lowered[at] - raised[at]).floor_div(2))
+  push_down(upside_down).reversed().map(y => -y)
 }
 
 fn push_down(slots: [Slot]) -> List<Int> {
