@@ -46,13 +46,8 @@ pub fn arrange(known: Survey, faces: [Card]) -> Layout {
   grid = columns.assign(merged, known.routes, known.directory)
   laid = tracks.lay(merged, grid)
   card_extents = List.filled_by(faces.size, node => card_extent(merged, node))
-  placed = rows.place(
-    merged,
-    laid,
-    grid.bands.size,
-    laid.untangle(merged, grid),
-    track_extents(merged, laid, card_extents),
-  )
+  placed =
+    rows.place(merged, laid, laid.untangle(merged, grid), track_extents(merged, laid, card_extents))
   spans = column_spans(column_widths(grid, faces), gutter_widths(merged, grid, laid, placed))
 
   Layout {

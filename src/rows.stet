@@ -27,20 +27,14 @@ data Pull { toward: Int, strands: Int }
 //
 // Each group is settled by itself, and then moves as one piece. If outside links could stretch a
 // band, it would push its neighbors away, whose links would stretch it further, without end.
-pub fn place(
-  merged: Network,
-  laid: Tracks,
-  band_count: Int,
-  order: [Int],
-  extents: [Extent],
-) -> Rows {
+pub fn place(merged: Network, laid: Tracks, order: [Int], extents: [Extent]) -> Rows {
   pulls = find_pulls(merged, laid)
   groups = order.group_by(track => laid.all[track].group)
   var ys = List.filled(laid.all.size, 0), of_group = List.filled(laid.groups.size, (0, 0))
   for group, members in groups {
     if members.size > 1 { settle_group(edit ys, members, laid, pulls, extents) }
     of_group[group] =
-      bounds(members, ys, extents, if group < band_count { band_padding } else { Extent {} })
+      bounds(members, ys, extents, if group < laid.band_count { band_padding } else { Extent {} })
   }
 
   for _ in 0..rounds {

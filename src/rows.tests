@@ -10,7 +10,7 @@ fn place_routes(all: [Route]) -> (Tracks, Rows) {
   grid = columns.assign(merged, all, directory.parse(sample_owners))
   laid = tracks.lay(merged, grid)
   extents = List.filled(laid.all.size, extent)
-  (laid, place(merged, laid, grid.bands.size, laid.untangle(merged, grid), extents))
+  (laid, place(merged, laid, laid.untangle(merged, grid), extents))
 }
 
 test "a lone route is level" {

@@ -13,6 +13,7 @@ pub data Tracks {
   all: List<Track> = [],
   // The first groups are the bands, and have the same numbers.
   groups: List<Group>,
+  band_count: Int,
   of_node: List<Int>,
   // For each link, its track in each column from its start to its end.
   of_link: List<List<Int>>,
@@ -24,6 +25,7 @@ pub fn lay(merged: Network, grid: Columns) -> Tracks {
       first_column: band.first_column,
       last_column: band.last_column,
     }),
+    band_count: grid.bands.size,
     of_node: List.filled(merged.places.size, 0),
     of_link: List.filled(merged.links.size, List<Int>()),
   }
@@ -35,7 +37,6 @@ pub fn lay(merged: Network, grid: Columns) -> Tracks {
       previous,
       grid.of_node[node],
       grid.band_of_node[node],
-      grid,
       merged.routes_through(node),
     )
     tracks.of_node[node] = track
@@ -49,7 +50,7 @@ pub fn lay(merged: Network, grid: Columns) -> Tracks {
           .filter_map(band => band)
           .filter(band => grid.bands[band].first_column <= column <= grid.bands[band].last_column)
           .first()
-        lane = tracks.occupy(tracks.open_end(merged, number), column, band, grid, link.routes)
+        lane = tracks.occupy(tracks.open_end(merged, number), column, band, link.routes)
         tracks.of_link[number].push(lane)
       }
     }
@@ -65,17 +66,10 @@ fn Tracks.open_end(self, merged: Network, link: Int) -> Int? {
 }
 
 // Extends the previous track into the column, or starts a new one if the band changes.
-fn Tracks.occupy(
-  edit self,
-  previous: Int?,
-  column: Int,
-  band: Int?,
-  grid: Columns,
-  routes: [Int],
-) -> Int {
+fn Tracks.occupy(edit self, previous: Int?, column: Int, band: Int?, routes: [Int]) -> Int {
   if previous is some(track) {
     group = @all[track].group
-    if band == group or (band is none and group >= grid.bands.size) {
+    if band == group or (band is none and group >= @band_count) {
       @all[track].last_column = column
       @groups[group].last_column = max(@groups[group].last_column, column)
       return track
@@ -134,7 +128,25 @@ pub fn Tracks.untangle(self, merged: Network, grid: Columns) -> List<Int> {
     }
   }
 
-  @order_by(best)
+  order = @order_by(best)
+  aligned = @align_locations(gutters, order)
+  if count_crossings(gutters, aligned) < fewest { aligned } else { order }
+}
+
+// A route may be best placed high at its start and low at its end, which its rank can't say. So
+// this moves each location's track to the average position of the tracks that it leads to.
+fn Tracks.align_locations(self, gutters: [List<Passage>], order: [Int]) -> List<Int> {
+  var positions = ranks_of(order).map(rank => F64(rank))
+  for column, passages in gutters {
+    leaving = passages.filter(
+      passage => @all[passage.from].first_column == 0 and @all[passage.from].last_column == column
+    )
+    for track, own in leaving.group_by(passage => passage.from) {
+      positions[track] = own.sum(passage => positions[passage.to]) / F64(own.size)
+    }
+  }
+
+  @order_at(positions)
 }
 
 // Exchanges two neighboring runs of routes, or reverses one.
@@ -151,23 +163,32 @@ fn shuffled_a_little(routes: [Int], edit rng: random.Rng) -> List<Int> {
 }
 
 fn Tracks.order_by(self, routes: [Int]) -> List<Int> {
-  var ranks = List.filled(routes.size, 0)
-  for rank, route in routes { ranks[route] = rank }
-  totals = @all.map(track => track.routes.sum(route => ranks[route]))
+  ranks = ranks_of(routes)
+  @order_at(
+    @all.map(track => F64(track.routes.sum(route => ranks[route])) / F64(track.routes.size))
+  )
+}
 
+// Sorts the groups by the average position of their tracks, and then the tracks of each.
+fn Tracks.order_at(self, positions: [F64]) -> List<Int> {
   @groups
-    .sorted_by(
-      group => F64(group.tracks.sum(track => totals[track]))
-        / F64(group.tracks.sum(track => @all[track].routes.size))
-    )
-    .flat_map(
-      group => group.tracks.sorted_by(track => F64(totals[track]) / F64(@all[track].routes.size))
-    )
+    .sorted_by(group => {
+      total = group.tracks.sum(track => positions[track] * F64(@all[track].routes.size))
+      total / F64(group.tracks.sum(track => @all[track].routes.size))
+    })
+    .flat_map(group => group.tracks.sorted_by(track => positions[track]))
+}
+
+// Where each number is in `order`.
+fn ranks_of(order: [Int]) -> List<Int> {
+  var ranks = List.filled(order.size, 0)
+  for rank, number in order { ranks[number] = rank }
+  ranks
 }
 
 fn count_crossings(gutters: [List<Passage>], order: [Int]) -> Int {
-  var ranks = List.filled(order.size, 0), crossings = 0
-  for rank, track in order { ranks[track] = rank }
+  ranks = ranks_of(order)
+  var crossings = 0
   for passages in gutters {
     for at, one in passages {
       for other in passages[..at] {

@@ -47,3 +47,21 @@ test "a link is on a track in each column, and in no band but those of its ends"
     }
   }
 }
+
+test "aligning the locations undoes a needless crossing" {
+  (_, _, tracks) = lay_routes(sketch_routes(["a z", "d z"]))
+  [first, second] = [0, 1].map(
+    route => tracks.all.find_where(track => track.first_column == 0 and track.routes == [route])
+      else panic("it has a start")
+  ) else panic("there are two")
+  gutters: List<List<Passage>> = [
+    tracks.of_link
+      .filter(via => via[0] == first or via[0] == second)
+      .map(via => Passage { from: via[0], to: via[1], strands: 1 }),
+  ]
+  var crossed = tracks.order_by([0, 1])
+  ranks = ranks_of(crossed)
+  crossed.swap(ranks[first], ranks[second])
+  expect count_crossings(gutters, crossed) == 1
+  expect count_crossings(gutters, tracks.align_locations(gutters, crossed)) == 0
+}
