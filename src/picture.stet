@@ -11,6 +11,7 @@ const style: Html = embed "style.html"
 const margin = 28
 const min_width = 860
 const line_height = 20
+const min_list_rows = 5
 
 // A page that's filled from the top down. `y` is how much of it has been used.
 type Page { width: Int, y: Int = 0, parts: List<Html> = [] }
@@ -52,6 +53,19 @@ fn Page.add_paragraph(edit self, text: Str, indent: Int = 0) {
     @y += line_height
     @parts.push("<text x=\"{indent}\" y=\"{@y}\">{line}</text>\n")
   }
+}
+
+// Short items, in as many columns as fit.
+fn Page.add_list(edit self, items: [Text]) {
+  column_width = (items.map(item => text_width(item, 12)).max() else return) + 2 * margin
+  @width = max(@width, column_width)
+  row_count = max(items.size.ceil_div(@width / column_width), min(items.size, min_list_rows))
+  for at, item in items {
+    x = at / row_count * column_width
+    @parts.push("<text x=\"{x}\" y=\"{@y + (at % row_count + 1) * line_height}\">{item}</text>\n")
+  }
+
+  @y += row_count * line_height
 }
 
 fn Page.add_subheading(edit self, text: Str) {
@@ -111,7 +125,7 @@ fn Page.add_findings(edit self, known: Survey) {
   }
 
   if not known.parallels.is_empty() { @add_subheading("Parallel paths") }
-  for parallel in known.parallels { @add_paragraph(summary.parallel(known, parallel)) }
+  @add_list(known.parallels.map(parallel => summary.parallel(known, parallel)))
 }
 
 fn badge(number: Int, x: Int, y: Int) -> Html {

@@ -15,3 +15,9 @@ test "the cards at which paths split and rejoin are tagged" {
   expect [">split<", ">rejoin, split<", ">rejoin<"].all(tag => text.count(tag) == 1)
   expect text.count("2 paths split at") == 2
 }
+
+test "a long list runs on into further columns" {
+  var page = Page { width: min_width }
+  page.add_list(List.filled(12, "item"))
+  expect page.parts.size == 12 and page.y == min_list_rows * line_height and page.width == min_width
+}
