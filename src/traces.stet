@@ -95,8 +95,9 @@ fn Trace.add_traceroute_line(edit self, words: [Str]) {
   if words[0].parse_digits(10) is some(number) {
     @start_hop(number)
     @add_probes(words[1..])
-  } else if not @hops.is_empty() and parse_responder(words) is not none {
-    // BSD gives each further router of a hop its own line.
+  } else if not @hops.is_empty()
+      and (words[0].starts_with("[AS") or parse_responder(words) is not none) {
+    // BSD gives each further router of a hop its own line, with any AS number first.
     @add_probes(words)
   } else {
     fail Problem.unknown_line

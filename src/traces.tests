@@ -87,3 +87,8 @@ test "an mtr row needs an address and all of its columns" {
     problem: :bad_mtr_row,
   }
 }
+
+test "BSD's AS number may begin a hop's further line" {
+  expect outline(parse("1 [AS1] 192.0.2.1 1 ms\n  [AS2] b.example (192.0.2.2) 2 ms")[0])
+    == "192.0.2.1@1.000|192.0.2.2@2.000"
+}
