@@ -14,3 +14,15 @@
 6. A router is drawn in its owner's band and in no other, and nothing hides it.
 
 ## Other rules
+- A private address, such as 10.0.0.1, is a different router at each location, unless it's the destination in the trace's heading, or the table names its router or has a row for it within its private range.
+- A router is drawn more than once, and says so, if a trace loops or traces pass routers in conflicting orders. Highlights treat its cards as one router.
+- A hop whose line is missing is silent. A hop at which any probe was answered isn't.
+- Silence at the end of a trace merges with nothing, and isn't joined to the destination.
+- mtr and a traceroute saved without its heading don't name their destination. It's taken to be the last hop, unless that's silent or reported an error such as `!H`. So such a trace that was cut short looks as if it arrived.
+- With `--slow-over`, a trace with no time from its destination is *unmeasured*, unless `--slow` names it. It's gray, and neither accuses a link nor clears one. Without that option, every trace that isn't named is healthy, even if it didn't arrive, since many servers ignore probes.
+- A name in `--slow` that isn't a location is refused, and so is an `--out` that's one of the inputs.
+- A location's name is its file's, without the folder or the extension. Files that would share a name go by their paths as given.
+- A router's owner is the one on a row that names the router, or else that of the range of its first alias that has one. A table that contradicts itself is refused.
+- A router with no owner is in no band. A gap is in a band only if both of its ends have that owner. An owner may have several bands, as when a route leaves its network and comes back.
+- Blank lines, `#` comments, `$` prompts and traceroute's warnings are skipped. Any other line that isn't understood is an error.
+- The picture doesn't depend on the order in which the files are named.
