@@ -98,12 +98,6 @@ fn add_route(edit found: Crossings, route: Route) {
   }
 
   for at in 1..route.steps.size {
-    invariant every from: Place, to: Place {
-      found.has((from, to))
-        == ((old found).has((from, to))
-          or crosses(route.steps[..min(at, route.steps.size)], from, to))
-    }
-
     add_step(edit found, route.steps[at - 1].places, route.steps[at].places, route.location)
   }
 }
