@@ -53,7 +53,9 @@ pub fn Route.new(number: Int, location: Str, trace: Trace, directory: Directory)
     destination = identify(address, location, trace, directory)
     sightings.filter(sighting => sighting.point == destination)
   } else {
-    sightings.filter(sighting => sighting.hop == trace.hops.size and not trace.was_rejected)
+    sightings.filter(
+      sighting => hops[trace.hops.size].has(sighting.point) and not trace.was_rejected
+    )
   }
 
   Route { location, steps: measure_gaps(number, hops), sightings, arrivals }

@@ -41,3 +41,9 @@ test "with no heading, a trace arrives if its last hop answered without an error
   expect route_from("ams", "1 192.0.2.1 7 ms").time() == 7
   expect route_from("ams", each("1 192.0.2.1 7 ms !H", "1 192.0.2.1 7 ms\n2 *")).arrivals.is_empty()
 }
+
+test "a destination that answers two hops has its quickest time, with a heading or without" {
+  heading = each("traceroute to x (192.0.2.9)\n", "")
+  hops = "1 192.0.2.1 2 ms 192.0.2.9 7 ms\n2 192.0.2.9 300 ms"
+  expect route_from("ams", "{heading}{hops}").time() == 7
+}

@@ -1,0 +1,156 @@
+// Generates whole incidents for tests, and writes them out as the files that a user would have.
+import random
+import ./directory
+import ./survey { Location, Survey }
+import ./suspects { Criteria }
+import ./traces
+
+pub const networks = """
+  address,router,owner
+  192.0.2.97,,Access
+  192.0.2.98/31,,Bridge
+  192.0.2.100,,Detour
+  192.0.2.122,,Origin
+  198.51.100.0/24,,Detour
+  2001:db8:6::/48,,Detour
+  2001:db8:6:1::/64,,Origin
+  10.9.0.0/16,,Access
+  198.51.100.1,core,
+  2001:db8::1,core,Bridge
+  10.1.0.1,core,
+  203.0.113.1,server,
+  2001:db8:6:1::80,server,
+  """
+
+// Each address as a trace spells it, with what the table above makes of it, worked out by hand.
+pub table Host   | address: Str           | title: Str      | owner: Str? | is_private: Bool {
+  a              | "192.0.2.97"           | "192.0.2.97"    | "Access"    | false
+  b              | "192.0.2.98"           | "192.0.2.98"    | "Bridge"    | false
+  c              | "192.0.2.99"           | "192.0.2.99"    | "Bridge"    | false
+  d              | "192.0.2.100"          | "192.0.2.100"   | "Detour"    | false
+  e              | "192.0.2.101"          | "192.0.2.101"   | none        | false
+  z              | "192.0.2.122"          | "192.0.2.122"   | "Origin"    | false
+  a_mapped       | "::ffff:192.0.2.97"    | "192.0.2.97"    | "Access"    | false
+  six            | "2001:db8:6::1"        | "2001:db8:6::1" | "Detour"    | false
+  six_in_full    | "2001:DB8:6:0:0:0:0:1" | "2001:db8:6::1" | "Detour"    | false
+  core_at_peer   | "198.51.100.1"         | "core"          | "Bridge"    | false
+  core_six       | "2001:db8::1"          | "core"          | "Bridge"    | false
+  core_private   | "10.1.0.1"             | "core"          | "Bridge"    | false
+  server         | "203.0.113.1"          | "server"        | "Origin"    | false
+  server_six     | "2001:db8:6:1::80"     | "server"        | "Origin"    | false
+  listed_private | "10.9.0.1"             | "10.9.0.1"      | "Access"    | false
+  gateway        | "10.0.0.1"             | "10.0.0.1"      | none        | true
+  link_local     | "fe80::1%eth0"         | "fe80::1"       | none        | true
+  private_server | "192.168.0.9"          | "192.168.0.9"   | none        | true
+}
+
+// Only Linux's traceroute has a heading that names the destination.
+pub type Tool = linux(destination: Host) | bsd | mtr
+
+// One trace. A silent hop has no hosts, and hop n answers in n ms at best.
+pub data Run { tool: Tool, hops: List<List<Host>> }
+
+pub data Site { name: Text, runs: List<Run>, is_named_slow: Bool }
+
+// `limit` is the value of --slow-over.
+pub data Incident { sites: List<Site>, limit: Int? = none }
+
+// Wholly random traces seldom share a stretch, so these are variations on one trunk route.
+pub fn Incident.new(seed: u32) -> Incident {
+  var rng = random.new(seed)
+  destination = pick([Host.z, :server, :private_server], edit rng)
+  trunk = List.filled_by(2 + rng.below(4), _ => random_hop(edit rng)) + [[destination]]
+  var sites = List<Site>()
+  for number in 0..1 + rng.below(5) {
+    runs = List.filled_by(pick([1, 1, 1, 2, 3], edit rng), at => {
+      // Only a file's first trace can do without a heading.
+      tools: List<Tool> = [
+        :linux(destination),
+        :linux(destination),
+        :mtr,
+        if at == 0 { :bsd } else { :mtr },
+      ]
+      Run { tool: pick(tools, edit rng), hops: varied(trunk, edit rng) }
+    })
+
+    sites.push(Site { name: "site{number}", runs, is_named_slow: rng.below(5) < 3 })
+  }
+
+  Incident { sites, limit: if rng.below(2) == 0 { none } else { rng.below(8) } }
+}
+
+fn pick<T: Copy>(choices: [T], edit rng: random.Rng) -> T { choices[rng.below(choices.size)] }
+
+fn random_hop(edit rng: random.Rng) -> List<Host> {
+  host_count = pick([0, 1, 1, 1, 1, 1, 1, 2, 2, 3], edit rng)
+  List.filled_by(host_count, _ => pick(Host.all, edit rng))
+}
+
+fn varied(trunk: [List<Host>], edit rng: random.Rng) -> List<List<Host>> {
+  var hops = List<List<Host>>()
+  if rng.below(3) == 0 { hops.push([:gateway]) }
+  for hop in trunk[rng.below(3)..] {
+    match rng.below(14) {
+      0 => hops.push([])
+      1 => hops.append([[], [], hop])
+      2 => hops.push(random_hop(edit rng))
+      3 => hops.append([random_hop(edit rng), hop])
+      4 => hops.append([hop, pick(trunk, edit rng)])
+      else => hops.push(hop)
+    }
+  }
+
+  if rng.below(8) == 0 {
+    hops.truncate(rng.below(hops.size))
+    hops.grow_by(pick([1, 2, 2, 12], edit rng), [])
+  }
+
+  hops
+}
+
+pub fn Incident.survey(self) -> Survey {
+  locations = @sites.map(site => Location { name: site.name, traces: traces.parse(site.file()) })
+  Survey(locations, directory.parse(networks), Criteria {
+    slow_locations: @slow_names(),
+    limit: @limit.map(limit => traces.parse_time("{limit}") else panic("that's a time")),
+  })
+}
+
+pub fn Incident.slow_names(self) -> List<Text> {
+  @sites.filter(site => site.is_named_slow).map(site => site.name)
+}
+
+pub fn Site.file(self) -> Text {
+  var lines = List<Text>()
+  for run in @runs {
+    lines.push(match run.tool {
+      :linux(destination) => "traceroute to origin ({destination.address}), 30 hops max"
+      :bsd => "$ traceroute origin"
+      :mtr => "Start: 2027-01-08T10:00:00+0000\nHOST: {@name} Loss% Snt Last Avg Best Wrst StDev"
+    })
+
+    for index, hosts in run.hops { lines.push(hop_lines(run.tool, index + 1, hosts)) }
+  }
+
+  lines.join("\n")
+}
+
+fn hop_lines(tool: Tool, hop: Int, hosts: [Host]) -> Text {
+  if hosts.is_empty() {
+    return if tool is :mtr {
+      " {hop}.|-- ??? 100.0 10 0.0 0.0 0.0 0.0 0.0"
+    } else {
+      " {hop}  * * *"
+    }
+  }
+
+  probes = hosts.map(host => "r.example ({host.address})  90.5 ms * {hop}.000 ms  80 ms")
+  match tool {
+    :linux(_) => " {hop}  {probes.join(" ")}"
+    :bsd => " {hop}  {probes.join("\n    ")}"
+    :mtr => {
+      further = hosts[1..].map(host => "\n    |  `|-- {host.address}").join("")
+      " {hop}.|-- {hosts[0].address} 0.0% 10 70.0 80.0 {hop}.0 90.5 0.1{further}"
+    }
+  }
+}

@@ -1,0 +1,109 @@
+// A plain model of what an incident's picture has to show. It's written from SPEC.md and NOTES.md,
+// and has to stay apart from the program's own code, so that one slip can't change both.
+import ./incidents { Host, Incident, Run, Site }
+
+// A location, a router or a gap. Two stops may share a card only if they're equal.
+pub data Stop {
+  title: Text,
+  // What tells it apart from others that have the same title.
+  context: Text = "",
+  owner: Text? = none,
+  is_gap: Bool = false,
+}
+
+pub data Journey {
+  name: Text,
+  site: Text,
+  health: Text,
+  // From the location on. A step has several stops if several routers answered its hop.
+  steps: List<List<Stop>>,
+  destinations: List<Stop>,
+}
+
+pub fn of(incident: Incident) -> List<Journey> {
+  incident.sites.flat_map(
+    site => List.filled_by(site.runs.size, at => journey(site, at, incident.limit))
+  )
+}
+
+fn journey(site: Site, at: Int, limit: Int?) -> Journey {
+  run = site.runs[at]
+  name = if site.runs.size == 1 { site.name } else { "{site.name} #{at + 1}" }
+  var hops: List<List<Stop>> = [[Stop { title: site.name }]]
+  for hosts in run.hops {
+    stops = Set.of(hosts.map(host => router(host, site, run))).keys()
+    hops.push(stops.sorted_by(stop => stop.title[..]))
+  }
+
+  wanted: List<Stop> = if run.tool is :linux(host) {
+    [router(host, site, run)]
+  } else {
+    hops[hops.size - 1]
+  }
+
+  has_arrived = hops.any(stops => stops.any(stop => wanted.has(stop)))
+
+  // mtr only times the first router of a hop.
+  timed = run.hops.map(hosts => if run.tool is :mtr { copy hosts.first_items(1) } else { hosts })
+  time = timed
+    .find_where(hosts => hosts.any(host => wanted.has(router(host, site, run))))
+    .map(index => index + 1)
+  Journey {
+    name,
+    site: site.name,
+    health: health(site.is_named_slow, limit, time),
+    steps: with_gaps(hops, name),
+    destinations: if has_arrived { wanted } else { [] },
+  }
+}
+
+fn router(host: Host, site: Site, run: Run) -> Stop {
+  is_local = host.is_private and run.tool != :linux(host)
+  Stop { title: host.title, context: if is_local { site.name } else { "" }, owner: host.owner }
+}
+
+fn health(is_named_slow: Bool, limit: Int?, time: Int?) -> Text {
+  match (is_named_slow, limit, time) {
+    (true, _, _) => "slow"
+    (_, some(most), some(taken)) if taken > most => "slow"
+    (_, some(_), none) => "unmeasured"
+    else => "healthy"
+  }
+}
+
+fn with_gaps(hops: [List<Stop>], name: Str) -> List<List<Stop>> {
+  var steps = List<List<Stop>>(), silent = 0
+  for stops in hops {
+    if stops.is_empty() {
+      silent += 1
+      continue
+    }
+
+    if silent > 0 {
+      before = steps[steps.size - 1]
+      owner = if (before + stops).all(end => end.owner == stops[0].owner) {
+        stops[0].owner
+      } else {
+        none
+      }
+
+      steps.push([Stop { ..gap(silent, "from {spell(before)} to {spell(stops)}"), owner }])
+    }
+
+    steps.push(stops)
+    silent = 0
+  }
+
+  if silent > 0 { steps.push([gap(silent, "at the end of {name}")]) }
+  steps
+}
+
+fn gap(length: Int, context: Str) -> Stop {
+  Stop {
+    title: if length == 1 { "1 silent hop" } else { "{length} silent hops" },
+    context,
+    is_gap: true,
+  }
+}
+
+fn spell(stops: [Stop]) -> Text { stops.map(stop => "{stop.title} {stop.context}").join(", ") }

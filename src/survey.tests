@@ -1,0 +1,45 @@
+import ./cards
+import ./incidents { Incident }
+import ./journeys { Stop }
+import ./routes { Place }
+
+test "routes have the model's steps and health, and equal places are its equal stops" (seed: u32) {
+  incident = Incident(seed)
+  known = incident.survey()
+  expected = journeys.of(incident)
+  expect known.healths.map(health => "{health.name}") == expected.map(journey => journey.health)
+
+  var stops = Map<Place, Stop>(), places = Map<Stop, Place>()
+  for number, route in known.routes {
+    expect route.steps.size == expected[number].steps.size
+    for at, step in route.steps {
+      expect step.places.size == expected[number].steps[at].size
+      for stop in expected[number].steps[at] {
+        place = step.places.first_where(place => cards.title(place) == stop.title)
+          else panic("{stop.title} is missing")
+        expect stops.get_or_insert(place, stop) == stop
+        expect places.get_or_insert(stop, place) == place
+      }
+    }
+  }
+}
+
+// The tests that take a seed would still pass if the incidents became dull.
+test "each kind of case is in at least a tenth of the generated incidents" {
+  all = List.filled_by(100, seed => Incident(u32(seed)).survey())
+  expect all.count(known => known.healths.has(:unmeasured)) >= 10
+  expect all.count(known => known.route_name(0).contains("#")) >= 10
+  expect all.count(known => known.network.places.has(:known(:router("core")))) >= 10
+  expect all.count(known => known.network.places.any(place => place is :known(:local(_, _)))) >= 10
+  expect all.count(known => known.network.places.any(place => place is :known(:address(:v6(_, _)))))
+    >= 10
+  expect all.count(known => known.network.places.any(place => place is :lost(_, _))) >= 10
+  expect all.count(known => Set.of(known.network.places).size < known.network.places.size) >= 10
+  expect all.count(
+    known => known.network.links.any(
+      link => link.routes.size > 1 and known.network.places[link.to] is :gap(_)
+    )
+  ) >= 10
+  expect all.count(known => known.suspects.stretches.size > 1) >= 10
+  expect all.count(known => known.parallels.any(parallel => parallel.ways > 2)) >= 10
+}
