@@ -1,142 +1,102 @@
-// These tests read the finished SVG as a person would, from its shapes alone, and compare what they
-// see with the sketches that it was made from.
+// These tests compare what can be seen in the finished SVG with the plain model in journeys.tests.
+import graph
+import ./incidents { Incident, Recipe }
+import ./journeys { Journey, Stop }
 import ./picture
-import ./sketches { Samples, sample_survey }
+import ./readings { Reading }
 
-data SeenCard { word: Text, box: Box }
-
-// A line from one card to another, by their positions in the file.
-data SeenLink { from: Int, to: Int, is_dashed: Bool }
-
-fn between(text: Str, start: Str, end: Str) -> Str {
-  (text.cut_text(start).1 else panic("no {start} in {text}")).cut_text(end).0
+// Returns the picture, the journeys that it should show, and the stop that each card stands for.
+fn look_at(incident: Incident) -> (Reading, List<Journey>, List<Stop>) {
+  seen = Reading(picture.svg(incident.survey()))
+  expected = journeys.of(incident)
+  (seen, expected, seen.follow(expected))
 }
 
-fn number(text: Str) -> Int { text.to_int() else panic("{text} isn't a number") }
-
-fn elements(svg: Str, start: Str) -> List<Str> {
-  svg.split_text(start).list()[1..].map(rest => rest.cut_text("</g>").0)
-}
-
-// Each card's word is a location's number, a router's letter, or a star for each silent hop.
-fn see_cards(svg: Str) -> List<SeenCard> {
-  elements(svg, `<g class="card `).map(card => {
-    title = between(between(card, `<text class="title"`, "/text>"), ">", "<")
-    word: Text = if title.contains("silent") {
-      "*".repeat(number(title.cut(' ').0))
-    } else if title.strip_prefix("192.0.2.") is some(last) {
-      "{Char(u8(number(last)))}"
-    } else {
-      title
+test "each trace is an unbroken line, left to right through its hops in order" (recipe: Recipe) {
+  (seen, expected, _) = look_at(recipe.incident())
+  for at, trace in seen.traces {
+    for (from, to) in trace.links() {
+      expect seen.cards[from].area.right < seen.cards[to].area.left
     }
 
-    left = number(between(card, ` x="`, `"`))
-    top = number(between(card, ` y="`, `"`))
-    right = left + number(between(card, ` width="`, `"`))
-    SeenCard {
-      word,
-      box: Box { left, top, right, bottom: top + number(between(card, ` height="`, `"`)) },
+    // It has one beginning, and only stops on the cards of its last step.
+    starts = Set.of(trace.strokes.map(stroke => stroke.start))
+    expect starts.difference(Set.of(trace.strokes.map(stroke => stroke.end))).size == 1
+    for stroke in trace.strokes {
+      expect starts.has(stroke.end) or not trace.links().any(link => link.0 == stroke.link.1)
     }
-  })
-}
 
-fn card_at(seen: [SeenCard], point: Str) -> Int {
-  [x, y] =
-    point.trim_chars(ascii_set("MLC")).split(',').map(number) else panic("{point} isn't a point")
-  seen.find_where(
-    card => card.box.left <= x <= card.box.right and card.box.top <= y <= card.box.bottom
-  ) else panic("{point} is on no card")
-}
-
-fn see_links(seen: [SeenCard], trace: Str) -> List<SeenLink> {
-  var links = List<SeenLink>()
-  for path in elements(trace, "<path ") {
-    for stroke in between(path, ` d="M`, `"`).split('M') {
-      points = stroke.words().list()
-      link = SeenLink {
-        from: card_at(seen, points[0]),
-        to: card_at(seen, points[points.size - 1]),
-        is_dashed: path.starts_with(`class="silent"`),
-      }
-
-      expect link.is_dashed == [link.from, link.to].any(card => seen[card].word.starts_with("*"))
-      if link.from != link.to { links.push(link) }
-    }
-  }
-
-  links
-}
-
-// The words of each step of a sketch, from its location on.
-fn expected_steps(location: Int, sketch: Str) -> List<List<Text>> {
-  var joined = "{location} {sketch}"
-  while joined.contains("* *") { joined = joined.replace("* *", "**") }
-  joined.words().map(step => step.split('|').map(word => "{word}").sorted())
-}
-
-// What a step's word stands for. A gap is told apart by its ends, or by its trace if it has no end.
-fn identity(steps: [List<Text>], at: Int, word: Str) -> Text {
-  if not word.starts_with("*") { return word }
-  if at + 1 == steps.size {
-    "{word} lost by {steps[0]}"
-  } else {
-    "{steps[at - 1]}{word}{steps[at + 1]}"
+    expect trace.tooltip.starts_with("{expected[at].name}: {expected[at].health}, ")
+    (red, green, blue) = (trace.color[..2], trace.color[2..4], trace.color[4..])
+    expect (red > green and red > blue) == (expected[at].health == "slow")
   }
 }
 
-test "the picture keeps the rules" (samples: Samples) {
-  svg = picture.svg(sample_survey(samples))
-  seen = see_cards(svg)
-  traces = elements(svg, `<g class="trace"`)
-  expect traces.size == samples.size
-
-  var identities = Map<Int, Text>(), drawn_links = Set<(Int, Int)>()
-  var slow = Set<(Text, Text)>(), healthy = Set<(Text, Text)>()
-  for location, sample in samples {
-    steps = expected_steps(location, sample.sketch())
-    links = see_links(seen, traces[location])
-    var here: List<Int> = [
-      seen.find_where(card => card.word == "{location}") else panic("a location is missing"),
-    ]
-    for at, words in steps {
-      // Following the trace meets its hops in order, and a card never stands for two things.
-      expect here.map(card => seen[card].word).sorted() == words
-      for card in here {
-        stands_for = identity(steps, at, seen[card].word)
-        expect identities.get_or_insert(card, stands_for) == stands_for
-      }
-
-      here = Set.of(links.filter(link => here.has(link.from)).map(link => link.to)).keys()
-    }
-
-    expect here.is_empty()
-    edit used = if sample.is_slow { slow } else { healthy }
-    for link in links {
-      expect seen[link.from].box.right < seen[link.to].box.left
-      _ = drawn_links.add((link.from, link.to))
-      _ = used.add(meaning(identities, link.from, link.to))
+test "lines are dashed just at gaps, and thin just between hops with several routers" (
+  recipe: Recipe,
+) {
+  (seen, _, stops) = look_at(recipe.incident())
+  for trace in seen.traces {
+    links = trace.links()
+    for stroke in trace.strokes {
+      (from, to) = stroke.link
+      has_rivals = from != to
+        and links.count(link => link.0 == from) > 1
+        and links.count(link => link.1 == to) > 1
+      expect stroke.class
+        == if stops[from].is_gap or stops[to].is_gap {
+          "silent"
+        } else if has_rivals {
+          "possible"
+        } else {
+          "direct"
+        }
     }
   }
-
-  highlighted = elements(svg, `<path class="suspect`).map(path => {
-    points = between(path, ` d="`, " Z").words().list()
-    (
-      card_at(seen, points[0]),
-      card_at(
-        seen,
-        points.max_by(point => number(point.trim_chars(ascii_set("MLC")).cut(',').0))
-          else panic("it's empty"),
-      ),
-    )
-  })
-
-  only_slow = slow.difference(healthy)
-  expect highlighted.sorted()
-    == drawn_links.keys()
-      .filter(((from, to)) => only_slow.has(meaning(identities, from, to)))
-      .sorted()
 }
 
-fn meaning(identities: Map<Int, Text>, from: Int, to: Int) -> (Text, Text) {
-  (identities.get(from) else panic("a stray line"), identities.get(to) else panic("a stray line"))
+// The other tests go by a shape's class.
+test "the style sheet dashes gaps, thins possible links and makes highlights yellow" {
+  lines = picture.svg(Incident(0).survey()).lines().map(line => "{line}")
+  (selector, setting) = each(
+    (".trace .silent,", "stroke-dasharray: 4 4"),
+    (".card.gap rect ", "stroke-dasharray: 4 3"),
+    (".trace .possible,", "stroke-width: 1 "),
+    (".suspect ", "fill: #ffeba3"),
+    (".suspect.shared ", "fill: #ffc400"),
+  )
+  expect lines.any(line => line.starts_with(selector) and line.contains(setting))
+  expect lines.count(line => line.contains("dasharray")) == 2
+}
+
+test "a stop has several cards only if each leads to the next, and they say so" (recipe: Recipe) {
+  (seen, _, stops) = look_at(recipe.incident())
+  links = seen.links()
+  for card, stop in stops {
+    copies = stops.count(other => other == stop)
+    expect (seen.cards[card].detail == "drawn {copies} times") == (copies > 1)
+    earlier = stops[..card].find_last_where(other => other == stop) else continue
+    expect graph
+      .reachable([earlier], from => links.filter(link => link.0 == from).map(link => link.1))
+      .has(card)
+  }
+}
+
+test "just the gaps and the destinations that were reached look like them" (recipe: Recipe) {
+  (seen, expected, stops) = look_at(recipe.incident())
+  for at, card in seen.cards {
+    expect (card.kind == "gap") == stops[at].is_gap
+    expect (card.kind == "destination")
+      == expected.any(journey => journey.destinations.has(stops[at]))
+  }
+}
+
+test "a link is yellow if only slow locations use it, and deep yellow if several do" (
+  recipe: Recipe,
+) {
+  (seen, expected, stops) = look_at(recipe.incident())
+  expect seen.highlights.sorted() == seen.links()
+    .filter(((from, to)) => journeys.accusers(expected, stops[from], stops[to]).size >= 1)
+  expect seen.deep_highlights.sorted() == seen.links()
+    .filter(((from, to)) => journeys.accusers(expected, stops[from], stops[to]).size >= 2)
 }

@@ -1,6 +1,7 @@
 // Generates whole incidents for tests, and writes them out as the files that a user would have.
 import random
 import ./directory
+import ./sketches { Samples }
 import ./survey { Location, Survey }
 import ./suspects { Criteria }
 import ./traces
@@ -54,6 +55,29 @@ pub data Site { name: Text, runs: List<Run>, is_named_slow: Bool }
 
 // `limit` is the value of --slow-over.
 pub data Incident { sites: List<Site>, limit: Int? = none }
+
+// A test's generated input. Samples have fewer routers, so they loop and conflict far more.
+pub type Recipe = seeded(u32) | sampled(Samples)
+
+pub fn Recipe.incident(self) -> Incident {
+  match self {
+    :seeded(seed) => Incident(seed)
+    :sampled(samples) => Incident {
+      sites: List.filled_by(samples.size, at => Site {
+        name: "{at}",
+        runs: [sketched_run(samples[at].sketch())],
+        is_named_slow: samples[at].is_slow,
+      }),
+    }
+  }
+}
+
+fn sketched_run(sketch: Str) -> Run {
+  Run {
+    tool: :linux(:z),
+    hops: sketch.words().map(hop => hop.split('|').filter_map(word => Host.from_name(word))),
+  }
+}
 
 // Wholly random traces seldom share a stretch, so these are variations on one trunk route.
 pub fn Incident.new(seed: u32) -> Incident {

@@ -26,6 +26,20 @@ pub fn of(incident: Incident) -> List<Journey> {
   )
 }
 
+// The slow locations that go straight from one stop to the other, unless a healthy trace does too.
+pub fn accusers(all: [Journey], from: Stop, to: Stop) -> List<Text> {
+  var sites = Set<Text>()
+  for one in all {
+    for at in 1..one.steps.size {
+      if not one.steps[at - 1].has(from) or not one.steps[at].has(to) { continue }
+      if one.health == "healthy" { return [] }
+      if one.health == "slow" { _ = sites.add(one.site) }
+    }
+  }
+
+  sites.keys().sorted()
+}
+
 fn journey(site: Site, at: Int, limit: Int?) -> Journey {
   run = site.runs[at]
   name = if site.runs.size == 1 { site.name } else { "{site.name} #{at + 1}" }

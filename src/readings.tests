@@ -1,0 +1,140 @@
+// Reads a finished SVG as a person would, from its shapes and words alone.
+import ./journeys { Journey, Stop }
+
+pub data Spot { x: Int, y: Int }
+pub data Area { left: Int, top: Int, right: Int, bottom: Int }
+
+pub fn Area.has(self, spot: Spot) -> Bool {
+  @left <= spot.x <= @right and @top <= spot.y <= @bottom
+}
+
+pub data SeenCard { kind: Text, title: Text, detail: Text, area: Area }
+
+// From one card to another, by their positions in the file.
+pub type SeenLink = (Int, Int)
+
+// A stroke that crosses a card has that card at both of its ends.
+pub data SeenStroke { class: Text, start: Spot, end: Spot, link: SeenLink }
+
+pub data SeenTrace { tooltip: Text, color: Text, strokes: List<SeenStroke> }
+
+pub data Reading {
+  cards: List<SeenCard>,
+  traces: List<SeenTrace>,
+  highlights: List<SeenLink>,
+  deep_highlights: List<SeenLink>,
+}
+
+pub fn Reading.new(svg: Str) -> Reading {
+  cards = elements(svg, `<g class="card `).map(card => SeenCard {
+    kind: card.cut('"').0,
+    title: words_of(card, "title"),
+    detail: words_of(card, "detail"),
+    area: rectangle(card),
+  })
+
+  Reading {
+    traces: elements(svg, `<g class="trace"`).map(trace => SeenTrace {
+      tooltip: between(trace, "<title>", "<"),
+      color: between(trace, `stroke="#`, `"`),
+      strokes: elements(trace, `<path class="`).flat_map(path => strokes_of(path, cards)),
+    }),
+    highlights: elements(svg, `<path class="suspect`).map(path => ribbon_ends(path, cards)),
+    deep_highlights: elements(svg, `<path class="suspect shared"`)
+      .map(path => ribbon_ends(path, cards)),
+    cards,
+  }
+}
+
+pub fn SeenTrace.links(self) -> List<SeenLink> {
+  @strokes.map(stroke => stroke.link).filter(((from, to)) => from != to)
+}
+
+pub fn Reading.links(self) -> List<SeenLink> {
+  Set.of(@traces.flat_map(trace => trace.links())).keys().sorted()
+}
+
+// Follows each trace from its location, and returns the stop that each card stands for. It expects
+// to meet just the journey's stops, in order, and that no card stands for two.
+pub fn Reading.follow(self, expected: [Journey]) -> List<Stop> {
+  expect @traces.size == expected.size
+  var stops = Map<Int, Stop>()
+  for at, journey in expected {
+    links = @traces[at].links()
+    var here: List<Int> = [
+      @cards.find_where(card => card.title == journey.site) else panic("a location is missing"),
+    ]
+    var followed = List<SeenLink>()
+    for step in journey.steps {
+      expect here.map(card => @cards[card].title) == step.map(stop => stop.title)
+      for rank, card in here { expect stops.get_or_insert(card, step[rank]) == step[rank] }
+
+      next = Set.of(links.filter(link => here.has(link.0)).map(link => link.1)).keys()
+      for from in here { followed.append(next.map(to => (from, to))) }
+      here = next.sorted_by(card => @cards[card].title[..])
+    }
+
+    expect here.is_empty() and links.sorted() == followed.sorted()
+  }
+
+  List.filled_by(@cards.size, card => stops.get(card) else panic("no trace passes this card"))
+}
+
+fn between(text: Str, start: Str, end: Str) -> Str {
+  (text.cut_text(start).1 else panic("no {start} in {text}")).cut_text(end).0
+}
+
+fn number(text: Str) -> Int { text.to_int() else panic("{text} isn't a number") }
+
+fn elements(svg: Str, start: Str) -> List<Str> {
+  svg.split_text(start).list()[1..].map(rest => rest.cut_text("</g>").0)
+}
+
+fn attribute(element: Str, name: Str) -> Int { number(between(element, " {name}=\"", `"`)) }
+
+fn words_of(group: Str, class: Str) -> Text {
+  between(between(group, "<text class=\"{class}\"", "/text>"), ">", "<")
+}
+
+fn rectangle(group: Str) -> Area {
+  element = between(group, "<rect", "/>")
+  left = attribute(element, "x")
+  top = attribute(element, "y")
+  Area {
+    left,
+    top,
+    right: left + attribute(element, "width"),
+    bottom: top + attribute(element, "height"),
+  }
+}
+
+fn spots(path_data: Str) -> List<Spot> {
+  path_data.words().map(word => {
+    [x, y] =
+      word.trim_chars(ascii_set("MLC")).split(',').map(number) else panic("{word} isn't a point")
+    Spot { x, y }
+  })
+}
+
+fn card_at(cards: [SeenCard], spot: Spot) -> Int {
+  cards.find_where(card => card.area.has(spot)) else panic("{spot} is on no card")
+}
+
+fn strokes_of(path: Str, cards: [SeenCard]) -> List<SeenStroke> {
+  between(path, ` d="M`, `"`).split('M').map(path_data => {
+    course = spots(path_data)
+    (start, end) = (course[0], course[course.size - 1])
+    SeenStroke {
+      class: path.cut('"').0,
+      start,
+      end,
+      link: (card_at(cards, start), card_at(cards, end)),
+    }
+  })
+}
+
+fn ribbon_ends(path: Str, cards: [SeenCard]) -> SeenLink {
+  outline = spots(between(path, ` d="`, " Z"))
+  far_end = outline.max_by(spot => spot.x) else panic("it's empty")
+  (card_at(cards, outline[0]), card_at(cards, far_end))
+}
