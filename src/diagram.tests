@@ -3,7 +3,7 @@ import graph
 import ./incidents { Incident, Recipe }
 import ./journeys { Journey, Stop }
 import ./picture
-import ./readings { Reading }
+import ./readings { Area, Reading }
 
 // Returns the picture, the journeys that it should show, and the stop that each card stands for.
 fn look_at(incident: Incident) -> (Reading, List<Journey>, List<Stop>) {
@@ -99,4 +99,50 @@ test "a link is yellow if only slow locations use it, and deep yellow if several
     .filter(((from, to)) => journeys.accusers(expected, stops[from], stops[to]).size >= 1)
   expect seen.deep_highlights.sorted() == seen.links()
     .filter(((from, to)) => journeys.accusers(expected, stops[from], stops[to]).size >= 2)
+}
+
+test "a card is in its owner's band and in no other" (recipe: Recipe) {
+  (seen, _, stops) = look_at(recipe.incident())
+  for at, card in seen.cards {
+    around = seen.bands.filter(band => band.area.overlaps(card.area))
+    if stops[at].owner is some(owner) {
+      expect around is [band] and band.owner == owner and band.area.holds(card.area)
+    } else {
+      expect around.is_empty()
+    }
+  }
+
+  for at, band in seen.bands {
+    expect seen.page.holds(band.area) and band.area.holds(band.label)
+    expect seen.cards.any(card => band.area.holds(card.area))
+    expect not seen.cards.any(card => card.area.overlaps(band.label))
+    expect not seen.bands[..at].any(other => other.area.overlaps(band.area))
+  }
+}
+
+test "nothing hides a card or its words" (recipe: Recipe) {
+  svg = picture.svg(recipe.incident().survey())
+  seen = Reading(svg)
+  for at, card in seen.cards {
+    expect seen.page.holds(card.area)
+    expect not seen.cards[..at].any(other => other.area.overlaps(card.area))
+    for label in card.labels {
+      expect card.area.holds(label)
+      expect not (seen.badges + seen.tags).any(mark => mark.area.overlaps(label))
+    }
+
+    for stroke in seen.traces.flat_map(trace => trace.strokes) {
+      clear: List<Area> = if at == stroke.link.0 or at == stroke.link.1 {
+        card.labels
+      } else {
+        [card.area]
+      }
+
+      expect not stroke.pieces.any(piece => clear.any(area => area.overlaps(piece)))
+    }
+  }
+
+  // Later shapes are painted over earlier ones.
+  painted_later = svg.cut_text(`<g class="card `).1 else panic("there's a card")
+  expect not painted_later.contains(`class="band"`) and not painted_later.contains(`class="suspect`)
 }

@@ -8,21 +8,39 @@ pub fn Area.has(self, spot: Spot) -> Bool {
   @left <= spot.x <= @right and @top <= spot.y <= @bottom
 }
 
-pub data SeenCard { kind: Text, title: Text, detail: Text, area: Area }
+pub fn Area.holds(self, other: Area) -> Bool {
+  @left <= other.left and other.right <= @right and @top <= other.top and other.bottom <= @bottom
+}
+
+pub fn Area.overlaps(self, other: Area) -> Bool {
+  @left <= other.right and other.left <= @right and @top <= other.bottom and other.top <= @bottom
+}
+
+pub data SeenBand { owner: Text, area: Area, label: Area }
+
+// A badge or a tag.
+pub data SeenMark { text: Text, area: Area }
+
+pub data SeenCard { kind: Text, title: Text, detail: Text, area: Area, labels: List<Area> }
 
 // From one card to another, by their positions in the file.
 pub type SeenLink = (Int, Int)
 
 // A stroke that crosses a card has that card at both of its ends.
-pub data SeenStroke { class: Text, start: Spot, end: Spot, link: SeenLink }
+pub data SeenStroke { class: Text, start: Spot, end: Spot, link: SeenLink, pieces: List<Area> }
 
 pub data SeenTrace { tooltip: Text, color: Text, strokes: List<SeenStroke> }
 
+// All positions are measured from the diagram's top left.
 pub data Reading {
+  page: Area,
+  bands: List<SeenBand>,
   cards: List<SeenCard>,
   traces: List<SeenTrace>,
   highlights: List<SeenLink>,
   deep_highlights: List<SeenLink>,
+  badges: List<SeenMark>,
+  tags: List<SeenMark>,
 }
 
 pub fn Reading.new(svg: Str) -> Reading {
@@ -31,9 +49,28 @@ pub fn Reading.new(svg: Str) -> Reading {
     title: words_of(card, "title"),
     detail: words_of(card, "detail"),
     area: rectangle(card),
+    labels: [label(card, "title", 12), label(card, "detail", 10)],
   })
 
+  // The groups that hold the diagram open on lines of their own.
+  shifts = svg.lines().filter(line => line.ends_with(`)">`)).map(translation)
+  (left, top) = (shifts.sum(shift => shift.0), shifts.sum(shift => shift.1))
+  diagram = svg.cut_text(`<text class="title" y=`).0
+
   Reading {
+    page: Area {
+      left: -left,
+      top: -top,
+      right: attribute(svg, "width") - left,
+      bottom: attribute(svg, "height") - top,
+    },
+    bands: elements(svg, `<g class="band"`).map(band => SeenBand {
+      owner: words_of(band, "owner"),
+      area: rectangle(band),
+      label: label(band, "owner", 12),
+    }),
+    badges: elements(diagram, `<g class="badge"`).map(badge),
+    tags: elements(diagram, `<g class="tag"`).map(tag),
     traces: elements(svg, `<g class="trace"`).map(trace => SeenTrace {
       tooltip: between(trace, "<title>", "<"),
       color: between(trace, `stroke="#`, `"`),
@@ -93,7 +130,7 @@ fn elements(svg: Str, start: Str) -> List<Str> {
 fn attribute(element: Str, name: Str) -> Int { number(between(element, " {name}=\"", `"`)) }
 
 fn words_of(group: Str, class: Str) -> Text {
-  between(between(group, "<text class=\"{class}\"", "/text>"), ">", "<")
+  between(between(group, "<text class=\"{class}\"", "/text>"), ">", "<").replace("&#39;", "'")
 }
 
 fn rectangle(group: Str) -> Area {
@@ -108,12 +145,53 @@ fn rectangle(group: Str) -> Area {
   }
 }
 
+// What a text covers. A monospace character is about 0.6 of its size wide, and 0.8 of it tall.
+fn label(group: Str, class: Str, font_size: Int) -> Area {
+  element = between(group, "<text class=\"{class}\"", ">")
+  (x, y) = (attribute(element, "x"), attribute(element, "y"))
+  width = words_of(group, class).char_count() * font_size * 6 / 10
+  Area { left: x, top: y - font_size * 8 / 10, right: x + width, bottom: y }
+}
+
+fn translation(group: Str) -> (Int, Int) {
+  [x, y] = between(group, "translate(", ")").words().map(number) else panic("that's a point")
+  (x, y)
+}
+
+fn badge(group: Str) -> SeenMark {
+  (x, y, radius) = (attribute(group, "cx"), attribute(group, "cy"), attribute(group, "r"))
+  mark(group, Area { left: x - radius, top: y - radius, right: x + radius, bottom: y + radius })
+}
+
+fn tag(group: Str) -> SeenMark {
+  (left, top) = translation(group)
+  mark(group, Area {
+    left,
+    top,
+    right: left + attribute(group, "width"),
+    bottom: top + attribute(group, "height"),
+  })
+}
+
+fn mark(group: Str, area: Area) -> SeenMark {
+  SeenMark { text: between(between(group, "<text", "/text>"), ">", "<"), area }
+}
+
 fn spots(path_data: Str) -> List<Spot> {
   path_data.words().map(word => {
     [x, y] =
       word.trim_chars(ascii_set("MLC")).split(',').map(number) else panic("{word} isn't a point")
     Spot { x, y }
   })
+}
+
+fn spanned(one: Spot, other: Spot) -> Area {
+  Area {
+    left: min(one.x, other.x),
+    top: min(one.y, other.y),
+    right: max(one.x, other.x),
+    bottom: max(one.y, other.y),
+  }
 }
 
 fn card_at(cards: [SeenCard], spot: Spot) -> Int {
@@ -126,6 +204,7 @@ fn strokes_of(path: Str, cards: [SeenCard]) -> List<SeenStroke> {
     (start, end) = (course[0], course[course.size - 1])
     SeenStroke {
       class: path.cut('"').0,
+      pieces: List.filled_by(course.size - 1, at => spanned(course[at], course[at + 1])),
       start,
       end,
       link: (card_at(cards, start), card_at(cards, end)),
