@@ -16,6 +16,7 @@
 ## Other rules
 - A private address, such as 10.0.0.1, is a different router at each location, unless it's the destination in the trace's heading, or the table names its router or has a row for it within its private range.
 - A router is drawn more than once, and says so, if a trace loops or traces pass routers in conflicting orders. Highlights treat its cards as one router.
+- A stretch isn't listed or numbered if all of its links are in the stretches above it, as when a trace loops. It's still deep yellow wherever it's drawn.
 - A hop whose line is missing is silent. A hop at which any probe was answered isn't.
 - Silence at the end of a trace merges with nothing, and isn't joined to the destination.
 - mtr and a traceroute saved without its heading don't name their destination. It's taken to be the last hop, unless that's silent or reported an error such as `!H`. So such a trace that was cut short looks as if it arrived.

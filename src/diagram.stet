@@ -51,11 +51,10 @@ fn draw_bands(drawn: Layout) -> List<Html> {
 }
 
 fn draw_highlights(known: Survey, drawn: Layout) -> List<Html> {
-  shared = Set.of(known.suspects.stretches.flat_map(stretch => copy stretch.links))
   var parts = List<Html>()
   for number, link in known.network.links {
     if not known.suspects.is_suspect[number] { continue }
-    class = if shared.has(number) { "suspect shared" } else { "suspect" }
+    class = if known.suspects.is_shared[number] { "suspect shared" } else { "suspect" }
     outline = ribbon(drawn.courses[number], link.routes.size * strand_pitch / 2)
     parts.push("<path class=\"{class}\" d=\"{outline}\"/>\n")
   }

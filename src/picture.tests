@@ -1,3 +1,7 @@
+import graph
+import ./incidents { Incident, Recipe, Site }
+import ./journeys { Stop }
+import ./readings { Area, Reading, SeenLink }
 import ./sketches { sketch_survey }
 
 test "a shared stretch has its number in the diagram and in the findings" {
@@ -20,4 +24,96 @@ test "a long list runs on into further columns" {
   var page = Page { width: min_width }
   page.add_list(List.filled(12, "item"))
   expect page.parts.size == 12 and page.y == min_list_rows * line_height and page.width == min_width
+}
+
+// A node's number is its card's position in the file.
+fn listed_stretches(known: Survey) -> List<List<SeenLink>> {
+  ends = known.network.links.map(link => (link.from, link.to))
+  known.suspects.stretches.map(stretch => stretch.links.map(link => ends[link]))
+}
+
+test "the stretches are whole, ranked, and have all that slow locations share" (recipe: Recipe) {
+  known = recipe.incident().survey()
+  expected = journeys.of(recipe.incident())
+  seen = Reading(svg(known))
+  stops = seen.follow(expected)
+  links = seen.links()
+  accusers =
+    Map.of(links, link => (link, journeys.accusers(expected, stops[link.0], stops[link.1])))
+
+  var covered = Set<(Stop, Stop)>(), ranks = List<(Int, Int)>()
+  for stretch in listed_stretches(known) {
+    sites = accusers[stretch[0]]
+    whole = graph.reachable(
+      [stretch[0]],
+      link => links.filter(
+        other => accusers[other] == sites
+          and [other.0, other.1].any(card => card == link.0 or card == link.1)
+      ),
+    )
+    expect sites.size >= 2 and stretch.sorted() == whole.keys().sorted()
+    ranks.push((-sites.size, -stretch.size))
+
+    crossings = Set.of(stretch.map(((from, to)) => (stops[from], stops[to])))
+    expect not covered.has_all(crossings)
+    covered.add_all(crossings)
+  }
+
+  expect ranks.is_sorted()
+  for (from, to), sites in accusers {
+    expect covered.has((stops[from], stops[to])) == (sites.size >= 2)
+  }
+}
+
+test "each stretch's sentence has its course and locations, and its badge is on it" (
+  recipe: Recipe,
+) {
+  known = recipe.incident().survey()
+  expected = journeys.of(recipe.incident())
+  seen = Reading(svg(known))
+  stops = seen.follow(expected)
+  slow_sites = Set.of(expected.filter(one => one.health == "slow").map(one => one.site))
+  stretches = listed_stretches(known)
+  expect seen.stretches.size == stretches.size and seen.badges.size == stretches.size
+
+  for at, links in stretches {
+    sites = journeys.accusers(expected, stops[links[0].0], stops[links[0].1])
+    (course, users) = seen.stretches[at].cut_text(", used by ")
+    expect users == "{sites.size} of {slow_sites.size} slow locations: {sites.join(", ")}"
+    check_course(course.strip_prefix("{at + 1} ") else panic("it's misnumbered"), links, stops)
+
+    mark = seen.badges[at]
+    just_below = Area { ..mark.area, bottom: mark.area.bottom + 8 }
+    strokes = seen.traces.flat_map(trace => trace.strokes).filter(stroke => stroke.link == links[0])
+    expect mark.text == "{at + 1}"
+    expect strokes.any(stroke => stroke.pieces.any(piece => piece.overlaps(just_below)))
+  }
+}
+
+fn check_course(course: Str, links: [SeenLink], stops: [Stop]) {
+  forks = links.any(link => links.count(other => other.0 == link.0 or other.1 == link.1) > 1)
+  if not forks {
+    expect every at in 1..links.size { links[at - 1].1 == links[at].0 }
+    expect course
+      == stops[links[0].0].title + links.map(link => " → {stops[link.1].title}").join("")
+    return
+  }
+
+  sources = Set.of(links.map(link => link.0))
+  targets = Set.of(links.map(link => link.1))
+  (starts, some(ends)) =
+    course.trim_prefix("Paths from ").cut_text(" to ") else panic("it has no ends")
+  for (named, wanted) in [
+    (starts, sources.difference(targets)),
+    (ends, targets.difference(sources)),
+  ] {
+    expect named.split_text(" or ").map(name => "{name}").sorted()
+      == wanted.map(card => stops[card].title).sorted()
+  }
+}
+
+test "a stretch that a trace loops through is listed once, and is deep yellow each time" {
+  seen = Reading(svg(sketch_survey(["a b a b a b", "a b z"], slow: [0, 1])))
+  expect seen.stretches == ["1 192.0.2.97 → 192.0.2.98, used by 2 of 2 slow locations: 0, 1"]
+  expect seen.deep_highlights.size == 3
 }

@@ -41,6 +41,8 @@ pub data Reading {
   deep_highlights: List<SeenLink>,
   badges: List<SeenMark>,
   tags: List<SeenMark>,
+  // The list of stretches below the diagram, as in "1 a → b, used by …".
+  stretches: List<Text>,
 }
 
 pub fn Reading.new(svg: Str) -> Reading {
@@ -55,7 +57,7 @@ pub fn Reading.new(svg: Str) -> Reading {
   // The groups that hold the diagram open on lines of their own.
   shifts = svg.lines().filter(line => line.ends_with(`)">`)).map(translation)
   (left, top) = (shifts.sum(shift => shift.0), shifts.sum(shift => shift.1))
-  diagram = svg.cut_text(`<text class="title" y=`).0
+  (diagram, findings) = svg.cut_text(`<text class="title" y=`)
 
   Reading {
     page: Area {
@@ -71,6 +73,10 @@ pub fn Reading.new(svg: Str) -> Reading {
     }),
     badges: elements(diagram, `<g class="badge"`).map(badge),
     tags: elements(diagram, `<g class="tag"`).map(tag),
+    stretches: (findings else "").cut_text("Parallel paths").0
+      .split_text(`<g class="badge">`)
+      .list()[1..]
+      .map(item => texts(item).join(" ")),
     traces: elements(svg, `<g class="trace"`).map(trace => SeenTrace {
       tooltip: between(trace, "<title>", "<"),
       color: between(trace, `stroke="#`, `"`),
@@ -131,6 +137,10 @@ fn attribute(element: Str, name: Str) -> Int { number(between(element, " {name}=
 
 fn words_of(group: Str, class: Str) -> Text {
   between(between(group, "<text class=\"{class}\"", "/text>"), ">", "<").replace("&#39;", "'")
+}
+
+fn texts(markup: Str) -> List<Text> {
+  markup.split('>').map(piece => "{piece.cut('<').0.trim()}").filter(text => not text.is_empty())
 }
 
 fn rectangle(group: Str) -> Area {

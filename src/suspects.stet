@@ -24,6 +24,7 @@ pub data Stretch { links: List<Int>, locations: List<Text> }
 
 pub data Suspects {
   is_suspect: List<Bool>,    // for each link
+  is_shared: List<Bool>,     // for each link, whether it's a suspect at several slow locations
   stretches: List<Stretch>,  // the most widely shared first
 }
 
@@ -72,7 +73,11 @@ pub fn find(merged: Network, all: [Route], healths: [Health]) -> Suspects {
     )
   }
 
-  Suspects { is_suspect, stretches: shared_stretches(merged, locations) }
+  Suspects {
+    is_suspect,
+    is_shared: locations.map(names => names.size >= 2),
+    stretches: without_repeats(merged, shared_stretches(merged, locations)),
+  }
 }
 
 // The locations of the routes that go straight from one place to another.
@@ -148,4 +153,19 @@ fn shared_stretches(merged: Network, locations: [List<Text>]) -> List<Stretch> {
     .group_by(number => labels[number])
     .map((_, links) => Stretch { links, locations: locations[links[0]].sorted() })
     .sorted_by(stretch => (-stretch.locations.size, -stretch.links.size))
+}
+
+// A routing loop draws the same links again and again, but that's still just one finding.
+fn without_repeats(merged: Network, stretches: [Stretch]) -> List<Stretch> {
+  var listed = Set<(Place, Place)>(), kept = List<Stretch>()
+  for stretch in stretches {
+    ends = stretch.links
+      .map(number => merged.links[number])
+      .map(link => (merged.places[link.from], merged.places[link.to]))
+    if ends.all(pair => listed.has(pair)) { continue }
+    listed.extend(ends)
+    kept.push(stretch)
+  }
+
+  kept
 }
