@@ -117,3 +117,19 @@ test "a stretch that a trace loops through is listed once, and is deep yellow ea
   expect seen.stretches == ["1 192.0.2.97 → 192.0.2.98, used by 2 of 2 slow locations: 0, 1"]
   expect seen.deep_highlights.size == 3
 }
+
+test "each parallel is listed by its ends, and just those cards are tagged" (recipe: Recipe) {
+  known = recipe.incident().survey()
+  seen = Reading(svg(known))
+  expect seen.parallels == known.parallels.map(
+    found => "{found.ways} paths split at {seen.cards[found.split].title} and rejoin at {seen.cards[found.rejoin].title}"
+  )
+
+  for node, card in seen.cards {
+    var words = List<Text>()
+    if known.parallels.any(found => found.rejoin == node) { words.push("rejoin") }
+    if known.parallels.any(found => found.split == node) { words.push("split") }
+    tags = seen.tags.filter(tag => tag.area.overlaps(card.area))
+    expect tags.map(tag => tag.text).join("/") == words.join(", ")
+  }
+}

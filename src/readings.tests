@@ -43,6 +43,7 @@ pub data Reading {
   tags: List<SeenMark>,
   // The list of stretches below the diagram, as in "1 a → b, used by …".
   stretches: List<Text>,
+  parallels: List<Text>,
 }
 
 pub fn Reading.new(svg: Str) -> Reading {
@@ -58,6 +59,7 @@ pub fn Reading.new(svg: Str) -> Reading {
   shifts = svg.lines().filter(line => line.ends_with(`)">`)).map(translation)
   (left, top) = (shifts.sum(shift => shift.0), shifts.sum(shift => shift.1))
   (diagram, findings) = svg.cut_text(`<text class="title" y=`)
+  (stretches, parallels) = (findings else "").cut_text("Parallel paths")
 
   Reading {
     page: Area {
@@ -73,8 +75,8 @@ pub fn Reading.new(svg: Str) -> Reading {
     }),
     badges: elements(diagram, `<g class="badge"`).map(badge),
     tags: elements(diagram, `<g class="tag"`).map(tag),
-    stretches: (findings else "").cut_text("Parallel paths").0
-      .split_text(`<g class="badge">`)
+    parallels: texts(parallels else ""),
+    stretches: stretches.split_text(`<g class="badge">`)
       .list()[1..]
       .map(item => texts(item).join(" ")),
     traces: elements(svg, `<g class="trace"`).map(trace => SeenTrace {
