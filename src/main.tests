@@ -1,5 +1,7 @@
 // These tests run the real main on a simulated machine.
+import random
 import server/scenarios { CommandResult, check_all_or_nothing, read_file, run_command, write_file }
+import ./incidents { Incident }
 
 const warsaw: [u8] = embed "../example/warsaw.txt"
 const prague: [u8] = embed "../example/prague.txt"
@@ -30,6 +32,22 @@ test "prints or saves the same picture, whatever the order of the files" with sc
     expect run_command("madrid.txt prague.txt warsaw.txt -n nets.csv --slow-over 99.5 -o out.svg")
       == CommandResult {}
     expect read_file("out.svg") == printed.stdout
+  })
+}
+
+test "the command draws what the other tests look at, from files in any order" (seed: u32)
+    with scenarios {
+  incident = Incident(seed)
+  var arguments = incident.sites.map(site => "{site.name}.txt"), rng = random.new(seed)
+  rng.shuffle(edit arguments)
+  for name in incident.slow_names() { arguments.push("--slow {name}") }
+  if incident.limit is some(limit) { arguments.push("--slow-over {limit}") }
+
+  with_tool(() => {
+    write_file("nets.csv", incidents.networks)
+    for site in incident.sites { write_file("{site.name}.txt", site.file()) }
+    expect run_command("{arguments.join(" ")} -n nets.csv")
+      == CommandResult { stdout: picture.svg(incident.survey()) }
   })
 }
 
