@@ -115,10 +115,9 @@ fn cell(reader: csv.Reader, column: Str) -> Text? {
   if text.is_empty() { none } else { text }
 }
 
+// An IPv4 network that's written in its mapped form, as ::ffff:10.0.0.0/104 is, is read as IPv4.
 fn parse_network(text: Str) -> Net? {
-  if addr.parse(text) is some(address) {
-    host_network(address.unmapped())
-  } else {
-    addr.parse_net(text)
-  }
+  network = try addr.parse_net(text)
+  first = network.first.unmapped()
+  if first == network.first { network } else { Net.new(first, network.prefix_length - 96) }
 }

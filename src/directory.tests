@@ -28,6 +28,14 @@ test "a private address is local unless the table lists its network" {
   expect not directory.is_local(ip(each("10.9.0.1", "192.0.2.1", "2001:db8::1")))
 }
 
+test "a row means the same in its IPv4-mapped form" {
+  table_text = "address,router,owner\n::ffff:10.9.0.0/112,,Us\n::ffff:10.9.0.2,core,"
+  directory = parse(table_text)
+  expect not directory.is_local(ip("10.9.0.1")) and directory.is_local(ip("10.10.0.1"))
+  expect directory.router_name(ip("10.9.0.2")) == "core" and directory.router_owner("core") == "Us"
+  expect parse("{table_text}\n10.9.0.0/16,,Them") fails BadTable { line_number: 4, .. }
+}
+
 test "a table that's damaged or contradicts itself is refused, with its line" {
   expect parse(each("", "192.0.2.1,core,Us", "address,name")) fails BadTable { line_number: 1, .. }
   row = each(
