@@ -28,6 +28,22 @@ test "a private address is local unless the table lists its network" {
   expect not directory.is_local(ip(each("10.9.0.1", "192.0.2.1", "2001:db8::1")))
 }
 
+test "the private ranges end where their RFCs say" {
+  (below, first, last, above) = each(
+    ("9.255.255.255", "10.0.0.0", "10.255.255.255", "11.0.0.0"),
+    ("100.63.255.255", "100.64.0.0", "100.127.255.255", "100.128.0.0"),
+    ("169.253.255.255", "169.254.0.0", "169.254.255.255", "169.255.0.0"),
+    ("172.15.255.255", "172.16.0.0", "172.31.255.255", "172.32.0.0"),
+    ("191.255.255.255", "192.0.0.0", "192.0.0.7", "192.0.0.8"),
+    ("192.167.255.255", "192.168.0.0", "192.168.255.255", "192.169.0.0"),
+    ("198.17.255.255", "198.18.0.0", "198.19.255.255", "198.20.0.0"),
+    ("fbff::1", "fc00::", "fdff::1", "fe00::"),
+    ("fe7f::1", "fe80::", "febf::1", "fec0::"),
+  )
+  expect [first, last].all(address => Directory().is_local(ip(address)))
+  expect not [below, above].any(address => Directory().is_local(ip(address)))
+}
+
 test "a row means the same in its IPv4-mapped form" {
   table_text = "address,router,owner\n::ffff:10.9.0.0/112,,Us\n::ffff:10.9.0.2,core,"
   directory = parse(table_text)

@@ -34,19 +34,42 @@ pub data Route {
 
 pub fn Place.is_silent(self) -> Bool { self is not :known(_) }
 
+// Whether the points are just the routers that sent these replies.
+spec fn are_senders(
+  points: [Point],
+  replies: [Reply],
+  location: Str,
+  trace: Trace,
+  directory: Directory,
+) -> Bool {
+  (every reply in replies {
+    points.has(identify(reply.address, location, trace, directory))
+  })
+    and every point in points {
+      any reply in replies { point == identify(reply.address, location, trace, directory) }
+    }
+}
+
 // `number` has to be different for each route in a picture.
 pub fn Route.new(number: Int, location: Str, trace: Trace, directory: Directory) -> Route {
-  var hops: List<List<Point>> = [[:location(location)]], sightings = List<Sighting>()
+  claim result.location == location
+  claim covers(result.steps, number, points_by_hop(location, trace, directory))
+
+  // A router comes straight after a gap just if the hop before it was silent.
+  claim every at in 1..result.steps.size {
+    if not result.steps[at].places.any(place => place.is_silent()) and result.steps[at].hop > 1 {
+      result.steps[at - 1].places.any(place => place.is_silent())
+        == trace.hops[result.steps[at].hop - 2].is_empty()
+    }
+  }
+
+  hops = points_by_hop(location, trace, directory)
+  var sightings = List<Sighting>()
   for index, replies in trace.hops {
-    var points = List<Point>()
     for reply in replies {
       point = identify(reply.address, location, trace, directory)
-      points.push_unique(point)
       sightings.push(Sighting { hop: index + 1, point, reply })
     }
-
-    // The order in which a hop's routers answered mustn't keep two gaps apart.
-    hops.push(points.sorted_by(point => "{point}"))
   }
 
   arrivals = if trace.destination is some(address) {
@@ -71,6 +94,31 @@ pub fn destinations(all: [Route]) -> Set<Place> {
   Set.of(all.flat_map(route => route.arrivals.map(arrival => Place.known(arrival.point))))
 }
 
+// The location, and then the routers that answered each hop.
+fn points_by_hop(location: Str, trace: Trace, directory: Directory) -> List<List<Point>> {
+  claim result.size == trace.hops.size + 1 and result[0] == [Point.location(location)]
+  claim every at, replies in trace.hops {
+    are_senders(result[at + 1], replies, location, trace, directory)
+  }
+
+  var hops: List<List<Point>> = [[:location(location)]]
+  for replies in trace.hops { hops.push(senders(replies, location, trace, directory)) }
+  hops
+}
+
+fn senders(replies: [Reply], location: Str, trace: Trace, directory: Directory) -> List<Point> {
+  claim are_senders(result, replies, location, trace, directory)
+  claim every point in result { result.count_of(point) == 1 }
+
+  var points = List<Point>()
+  for reply in replies {
+    points.push_unique(identify(reply.address, location, trace, directory))
+  }
+
+  // The order in which a hop's routers answered mustn't keep two gaps apart.
+  points.sorted_by(point => "{point}")
+}
+
 fn identify(address: Addr, location: Str, trace: Trace, directory: Directory) -> Point {
   if directory.router_name(address) is some(name) { return :router(name) }
   if directory.is_local(address) and trace.destination != address {
@@ -78,6 +126,38 @@ fn identify(address: Addr, location: Str, trace: Trace, directory: Directory) ->
   }
 
   :address(address)
+}
+
+// Rule 2: when an address in one trace is the same router as an address in another.
+pub proof fn same_router(
+  directory: Directory,
+  address: Addr,
+  location: Str,
+  trace: Trace,
+  other: Addr,
+  other_location: Str,
+  other_trace: Trace,
+) {
+  spec is_same = identify(address, location, trace, directory)
+    == identify(other, other_location, other_trace, directory)
+
+  // Different addresses are one router only as aliases.
+  claim if address != other {
+    is_same
+      == (directory.router_name(address) is not none
+        and directory.router_name(address) == directory.router_name(other))
+  }
+
+  // A private address is local to its location, except in traces that are headed for it.
+  claim if address == other {
+    is_same
+      == (directory.router_name(address) is not none
+        or not directory.is_local(address)
+        or (trace.destination == address and other_trace.destination == address)
+        or (trace.destination != address
+          and other_trace.destination != address
+          and location == other_location))
+  }
 }
 
 // Whether a step says just what the hops that it covers recorded.
@@ -101,6 +181,15 @@ spec fn is_faithful(step: Step, route: Int, hops: [List<Point>]) -> Bool {
         and gap.after == hops[end]
       :lost(owner, length) => end == hops.size and owner == route and length == step.length
     }
+}
+
+// Whether the steps cover every hop once, in order, and say just what was recorded.
+spec fn covers(steps: [Step], route: Int, hops: [List<Point>]) -> Bool {
+  not steps.is_empty()
+    and steps[0].hop == 0
+    and (every at in 1..steps.size { steps[at].hop == steps[at - 1].hop + steps[at - 1].length })
+    and steps[steps.size - 1].hop + steps[steps.size - 1].length == hops.size
+    and every step in steps { is_faithful(step, route, hops) }
 }
 
 // Makes a step of each hop that answered, and one of each stretch of silent hops.
