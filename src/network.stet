@@ -30,10 +30,44 @@ spec fn retraces(path: [List<Int>], steps: [Step], places: [Place]) -> Bool {
   path.size == steps.size and every at in 0..path.size { stands_for(path[at], steps[at], places) }
 }
 
+// Whether the route goes straight from one node to the other.
+pub spec fn passes(paths: [NodePath], route: Int, from: Int, to: Int) -> Bool {
+  0 <= route < paths.size and any at in 1..paths[route].size {
+    paths[route][at - 1].has(from) and paths[route][at].has(to)
+  }
+}
+
+// Whether there's one link wherever a route passes and none elsewhere, each with just its routes.
+pub spec fn are_links_of(links: [Link], paths: [NodePath]) -> Bool {
+  (every link in links {
+    not link.routes.is_empty() and every route: Int {
+      link.routes.has(route) == passes(paths, route, link.from, link.to)
+    }
+  })
+    and (every route: Int, from: Int, to: Int {
+      if passes(paths, route, from, to) {
+        any link in links { link.from == from and link.to == to }
+      }
+    })
+    and every at, link in links {
+      every other in links[..at] { other.from != link.from or other.to != link.to }
+    }
+}
+
 pub fn merge(all: [Route]) -> Network {
   // Each route's nodes are its own places, in its own order. So only equal places share a node.
   claim result.paths.size == all.size
   claim every at in 0..all.size { retraces(result.paths[at], all[at].steps, result.places) }
+
+  // Links join just the consecutive steps of each route, so none of its links skips a gap.
+  claim are_links_of(result.links, result.paths)
+  claim result.incoming.size == result.places.size and result.outgoing.size == result.places.size
+  claim every node in 0..result.places.size {
+    every number: Int {
+      result.incoming[node].has(number) == (result.links.get(number)?.to == node)
+        and result.outgoing[node].has(number) == (result.links.get(number)?.from == node)
+    }
+  }
 
   var nodes = Nodes {}, paths = List<NodePath>()
   for route in all { paths.push(nodes.add_route(route.steps)) }
@@ -112,19 +146,76 @@ fn mark_behind(edit behind: Set<Int>, nodes: [Int], predecessors: Map<Int, Set<I
 
 // A trace doesn't say which of a hop's routers led to which of the next, so all are linked.
 fn link_paths(paths: [NodePath]) -> List<Link> {
-  var users = Map<(Int, Int), List<Int>>()
+  claim are_links_of(result, paths)
+
+  var users: Users = Map()
   for route, path in paths {
+    invariant every _, routes in users { not routes.is_empty() }
+    invariant every user: Int, from: Int, to: Int {
+      has_user(users, user, from, to) == (user < route and passes(paths, user, from, to))
+    }
+
+    spec before = users
     for at in 1..path.size {
-      for from in path[at - 1] {
-        for to in path[at] { users.get_or_insert((from, to), []).push(route) }
+      invariant every _, routes in users { not routes.is_empty() }
+      invariant every user: Int, from: Int, to: Int {
+        has_user(users, user, from, to)
+          == (has_user(before, user, from, to)
+            or (user == route
+              and any step in 1..at { path[step - 1].has(from) and path[step].has(to) }))
       }
+
+      add_user(edit users, route, path[at - 1], path[at])
     }
   }
 
   users.map(((from, to), routes) => Link { from, to, routes })
 }
 
+// The routes that go from one node to another.
+type Users = Map<(Int, Int), List<Int>>
+
+spec fn has_user(users: Users, route: Int, from: Int, to: Int) -> Bool {
+  users.get((from, to)) is some(routes) and routes.has(route)
+}
+
+fn add_user(edit users: Users, route: Int, starts: [Int], ends: [Int]) {
+  proved require every _, routes in users { not routes.is_empty() }
+  claim every _, routes in users { not routes.is_empty() }
+  claim every user: Int, from: Int, to: Int {
+    has_user(users, user, from, to)
+      == (has_user(old users, user, from, to)
+        or (user == route and starts.has(from) and ends.has(to)))
+  }
+
+  for row, start in starts {
+    invariant every user: Int, from: Int, to: Int {
+      has_user(users, user, from, to)
+        == (has_user(old users, user, from, to)
+          or (user == route and starts[..row].has(from) and ends.has(to)))
+    }
+
+    spec before = users
+    for column, end in ends {
+      invariant every user: Int, from: Int, to: Int {
+        has_user(users, user, from, to)
+          == (has_user(before, user, from, to)
+            or (user == route and from == start and ends[..column].has(to)))
+      }
+
+      users.get_or_insert((start, end), []).push(route)
+    }
+  }
+}
+
 fn links_by_node(count: Size, links: [Link], end: fn(Link) -> Int) -> List<List<Int>> {
+  claim result.size == count
+  claim every node in 0..count {
+    every number: Int {
+      result[node].has(number) == (0 <= number < links.size and end(links[number]) == node)
+    }
+  }
+
   var by_node = List.filled(count, List<Int>())
   for number, link in links { by_node[end(link)].push(number) }
   by_node
