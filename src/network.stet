@@ -30,11 +30,13 @@ spec fn retraces(path: [List<Int>], steps: [Step], places: [Place]) -> Bool {
   path.size == steps.size and every at in 0..path.size { stands_for(path[at], steps[at], places) }
 }
 
-// Whether the route goes straight from one node to the other.
+// Whether the path goes straight from one node to the other.
+spec fn joins(path: [List<Int>], from: Int, to: Int) -> Bool {
+  any at in 1..path.size { path[at - 1].has(from) and path[at].has(to) }
+}
+
 pub spec fn passes(paths: [NodePath], route: Int, from: Int, to: Int) -> Bool {
-  0 <= route < paths.size and any at in 1..paths[route].size {
-    paths[route][at - 1].has(from) and paths[route][at].has(to)
-  }
+  0 <= route < paths.size and joins(paths[route], from, to)
 }
 
 // Whether there's one link wherever a route passes and none elsewhere, each with just its routes.
@@ -54,10 +56,35 @@ pub spec fn are_links_of(links: [Link], paths: [NodePath]) -> Bool {
     }
 }
 
+spec fn column_of(columns: [Int], node: Int) -> Int { columns.get(node) else 0 }
+
+// Whether every route would run from left to right if the nodes were put in these columns.
+spec fn runs_rightward(paths: [NodePath], columns: [Int]) -> Bool {
+  every route: Int, from: Int, to: Int {
+    if passes(paths, route, from, to) { column_of(columns, from) < column_of(columns, to) }
+  }
+}
+
+// Whether each further node of a place is to the right of its earlier ones.
+spec fn keeps_copies_apart(places: [Place], columns: [Int]) -> Bool {
+  every later in 0..places.size {
+    every earlier in 0..later {
+      if places[earlier] == places[later] {
+        column_of(columns, earlier) < column_of(columns, later)
+      }
+    }
+  }
+}
+
 pub fn merge(all: [Route]) -> Network {
   // Each route's nodes are its own places, in its own order. So only equal places share a node.
   claim result.paths.size == all.size
   claim every at in 0..all.size { retraces(result.paths[at], all[at].steps, result.places) }
+
+  // Equal places do merge. Two stay apart only if no left-to-right picture could put them together.
+  claim every columns: List<Int> {
+    if runs_rightward(result.paths, columns) { keeps_copies_apart(result.places, columns) }
+  }
 
   // Links join just the consecutive steps of each route, so none of its links skips a gap.
   claim are_links_of(result.links, result.paths)
@@ -70,7 +97,24 @@ pub fn merge(all: [Route]) -> Network {
   }
 
   var nodes = Nodes {}, paths = List<NodePath>()
-  for route in all { paths.push(nodes.add_route(route.steps)) }
+  for route in all {
+    invariant needs_its_copies(nodes.places, nodes.predecessors)
+    invariant every from: Int, to: Int {
+      if leads(nodes.predecessors, from, to) {
+        any path in paths { joins(path, from, to) }
+      }
+    }
+
+    paths.push(nodes.add_route(route.steps))
+  }
+
+  prove every route, path in paths {
+    every from: Int, to: Int { joins(path, from, to) == passes(paths, route, from, to) }
+  }
+
+  prove every columns: List<Int> {
+    if runs_rightward(paths, columns) { leads_rightward(nodes.predecessors, columns) }
+  }
 
   links = link_paths(paths)
   count = nodes.places.size
@@ -98,33 +142,127 @@ pub fn Network.routes_through(self, node: Int) -> List<Int> {
   found
 }
 
+// For each node, the nodes that lead straight to it.
+type Predecessors = Map<Int, Set<Int>>
+
 type Nodes {
   places: List<Place> = [],
   by_place: Map<Place, List<Int>> = Map(),
-  predecessors: Map<Int, Set<Int>> = Map(),
+  predecessors: Predecessors = Map(),
 }
   claim every place, nodes in @by_place {
     every node in nodes { 0 <= node < @places.size and @places[node] == place }
   }
+  claim every node, place in @places { @by_place.get(place) is some(nodes) and nodes.has(node) }
+
+spec fn leads(predecessors: Predecessors, from: Int, to: Int) -> Bool {
+  predecessors.get(to) is some(earlier) and earlier.has(from)
+}
+
+spec fn leads_rightward(predecessors: Predecessors, columns: [Int]) -> Bool {
+  every from: Int, to: Int {
+    if leads(predecessors, from, to) { column_of(columns, from) < column_of(columns, to) }
+  }
+}
+
+spec fn needs_its_copies(places: [Place], predecessors: Predecessors) -> Bool {
+  every columns: List<Int> {
+    if leads_rightward(predecessors, columns) { keeps_copies_apart(places, columns) }
+  }
+}
+
+spec fn is_no_further(node: Int, front: [Int], columns: [Int]) -> Bool {
+  any ahead in front { column_of(columns, node) <= column_of(columns, ahead) }
+}
+
+// Whether no left-to-right picture could put one of the nodes beyond all of `front`.
+spec fn are_behind(nodes: Set<Int>, front: [Int], predecessors: Predecessors) -> Bool {
+  every columns: List<Int>, node: Int {
+    if leads_rightward(predecessors, columns) and nodes.has(node) {
+      is_no_further(node, front, columns)
+    }
+  }
+}
 
 fn Nodes.add_route(edit self, steps: [Step]) -> NodePath {
+  proved require needs_its_copies(@places, @predecessors)
+  claim needs_its_copies(@places, @predecessors)
   claim retraces(result, steps, @places)
   claim @places.size >= (old @places).size and @places[..(old @places).size] == old @places
+  claim every from: Int, to: Int {
+    if leads(@predecessors, from, to) {
+      leads(old @predecessors, from, to) or joins(result, from, to)
+    }
+  }
 
   // `behind` has every node that leads to where the route has got. Using one would close a cycle.
   var path = List<List<Int>>(), behind = Set<Int>()
-  for step in steps {
-    var here = List<Int>()
-    for place in step.places { here.push(@node_for(place, behind)) }
-    if path.last() is some(previous) {
-      for node in here { @predecessors.get_or_insert(node, Set()).extend(previous) }
+  for at, step in steps {
+    invariant path.size == at
+      and every done in 0..at { stands_for(path[done], steps[done], @places) }
+    invariant @places.size >= (old @places).size and @places[..(old @places).size] == old @places
+    invariant needs_its_copies(@places, @predecessors)
+    invariant are_behind(behind, path.last() else [], @predecessors)
+    invariant every from: Int, to: Int {
+      if leads(@predecessors, from, to) {
+        leads(old @predecessors, from, to) or joins(path, from, to)
+      }
     }
 
+    here = @add_step(step, path.last() else [], behind)
     mark_behind(edit behind, here, @predecessors)
     path.push(here)
   }
 
   path
+}
+
+// Returns a node for each of the step's places, which the `previous` nodes now lead to.
+fn Nodes.add_step(edit self, step: Step, previous: [Int], behind: Set<Int>) -> List<Int> {
+  proved require needs_its_copies(@places, @predecessors)
+  proved require are_behind(behind, previous, @predecessors)
+  claim needs_its_copies(@places, @predecessors)
+  claim are_behind(behind, result, @predecessors)
+  claim stands_for(result, step, @places)
+  claim @places.size >= (old @places).size and @places[..(old @places).size] == old @places
+  claim every from: Int, to: Int {
+    leads(@predecessors, from, to)
+      == (leads(old @predecessors, from, to) or (previous.has(from) and result.has(to)))
+  }
+
+  var here = List<Int>()
+  for place in step.places {
+    invariant @places.size >= (old @places).size and @places[..(old @places).size] == old @places
+    invariant every added in (old @places).size..@places.size {
+      here.has(added) and every earlier in 0..added {
+        if @places[earlier] == @places[added] { behind.has(earlier) }
+      }
+    }
+
+    here.push(@node_for(place, behind))
+  }
+
+  lead_to(edit @predecessors, previous, here)
+  prove every columns: List<Int> {
+    if leads_rightward(@predecessors, columns) {
+      keeps_copies_apart(@places, columns) and every node: Int {
+        if behind.has(node) { is_no_further(node, here, columns) }
+      }
+    }
+  } by {
+    prove leads_rightward(old @predecessors, columns)
+    prove keeps_copies_apart(old @places, columns)
+    prove every node: Int, next: Int {
+      if behind.has(node) and here.has(next) { column_of(columns, node) < column_of(columns, next) }
+    } by {
+      prove is_no_further(node, previous, columns)
+      prove every from in previous { leads(@predecessors, from, next) }
+    }
+
+    prove here.has(here[0])
+  }
+
+  here
 }
 
 fn Nodes.node_for(edit self, place: Place, behind: Set<Int>) -> Int {
@@ -135,11 +273,39 @@ fn Nodes.node_for(edit self, place: Place, behind: Set<Int>) -> Int {
   node
 }
 
-fn mark_behind(edit behind: Set<Int>, nodes: [Int], predecessors: Map<Int, Set<Int>>) {
+fn lead_to(edit predecessors: Predecessors, starts: [Int], ends: [Int]) {
+  claim every from: Int, to: Int {
+    leads(predecessors, from, to)
+      == (leads(old predecessors, from, to) or (starts.has(from) and ends.has(to)))
+  }
+
+  for end in ends { predecessors.get_or_insert(end, Set()).extend(starts) }
+}
+
+fn mark_behind(edit behind: Set<Int>, nodes: [Int], predecessors: Predecessors) {
+  proved require are_behind(behind, nodes, predecessors)
+  claim are_behind(behind, nodes, predecessors)
+
   var waiting = copy nodes
   while waiting.pop() is some(node) {
+    invariant are_behind(behind, nodes, predecessors)
+    invariant every columns: List<Int> {
+      if leads_rightward(predecessors, columns) {
+        every next in waiting { is_no_further(next, nodes, columns) }
+      }
+    }
+
     if behind.add(node) and predecessors.get(node) is some(earlier) {
-      for other in earlier { waiting.push(other) }
+      for other in earlier {
+        invariant every columns: List<Int> {
+          if leads_rightward(predecessors, columns) {
+            every next in waiting { is_no_further(next, nodes, columns) }
+          }
+        }
+
+        prove leads(predecessors, other, node)
+        waiting.push(other)
+      }
     }
   }
 }

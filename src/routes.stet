@@ -20,7 +20,7 @@ pub type Place =
   | lost(route: Int, length: Int)
 
 // One hop that answered, or a whole stretch of silent ones. The location is hop 0.
-pub data Step { hop: Size, length: Size, places: List<Place> }
+pub data Step { hop: Size, length: Size, places: List<Place> } where not places.is_empty()
 
 pub data Sighting { hop: Int, point: Point, reply: Reply }
 
