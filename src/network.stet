@@ -1,6 +1,6 @@
 // Merges routes into one network that has no cycles, so that it can be drawn from left to right.
 import graph
-import ./routes { Place, Route, Step }
+import ./routes { Place, Route, Step, crosses }
 
 // `routes` has the numbers of the routes that use the link, in order.
 pub data Link { from: Int, to: Int, routes: List<Int> }
@@ -35,12 +35,12 @@ spec fn joins(path: [List<Int>], from: Int, to: Int) -> Bool {
   any at in 1..path.size { path[at - 1].has(from) and path[at].has(to) }
 }
 
-pub spec fn passes(paths: [NodePath], route: Int, from: Int, to: Int) -> Bool {
+spec fn passes(paths: [NodePath], route: Int, from: Int, to: Int) -> Bool {
   0 <= route < paths.size and joins(paths[route], from, to)
 }
 
 // Whether there's one link wherever a route passes and none elsewhere, each with just its routes.
-pub spec fn are_links_of(links: [Link], paths: [NodePath]) -> Bool {
+spec fn are_links_of(links: [Link], paths: [NodePath]) -> Bool {
   (every link in links {
     not link.routes.is_empty() and every route: Int {
       link.routes.has(route) == passes(paths, route, link.from, link.to)
@@ -53,6 +53,15 @@ pub spec fn are_links_of(links: [Link], paths: [NodePath]) -> Bool {
     })
     and every at, link in links {
       every other in links[..at] { other.from != link.from or other.to != link.to }
+    }
+}
+
+pub spec fn is_true_of_its_routes(link: Link, all: [Route], places: [Place]) -> Bool {
+  0 <= link.from < places.size
+    and 0 <= link.to < places.size
+    and not link.routes.is_empty()
+    and every route in link.routes {
+      0 <= route < all.size and crosses(all[route].steps, places[link.from], places[link.to])
     }
 }
 
@@ -88,6 +97,7 @@ pub fn merge(all: [Route]) -> Network {
 
   // Links join just the consecutive steps of each route, so none of its links skips a gap.
   claim are_links_of(result.links, result.paths)
+  claim every link in result.links { is_true_of_its_routes(link, all, result.places) }
   claim result.incoming.size == result.places.size and result.outgoing.size == result.places.size
   claim every node in 0..result.places.size {
     every number: Int {
@@ -117,6 +127,20 @@ pub fn merge(all: [Route]) -> Network {
   }
 
   links = link_paths(paths)
+  prove every link in links { is_true_of_its_routes(link, all, nodes.places) } by {
+    prove every route in link.routes {
+      0 <= route < all.size
+        and 0 <= link.from < nodes.places.size
+        and 0 <= link.to < nodes.places.size
+        and crosses(all[route].steps, nodes.places[link.from], nodes.places[link.to])
+    } by {
+      prove passes(paths, route, link.from, link.to)
+      joined_nodes_are_crossed(paths[route], all[route].steps, nodes.places, link.from, link.to)
+    }
+
+    prove link.routes.has(link.routes[0])
+  }
+
   count = nodes.places.size
   Network {
     places: nodes.places,
@@ -126,6 +150,19 @@ pub fn merge(all: [Route]) -> Network {
     order: forward_order(count, links),
     links,
   }
+}
+
+proof fn joined_nodes_are_crossed(
+  path: [List<Int>],
+  steps: [Step],
+  places: [Place],
+  from: Int,
+  to: Int,
+) {
+  require retraces(path, steps, places), joins(path, from, to)
+  claim 0 <= from < places.size
+    and 0 <= to < places.size
+    and crosses(steps, places[from], places[to])
 }
 
 pub fn Network.predecessors(self, node: Int) -> List<Int> {

@@ -34,6 +34,11 @@ pub data Route {
 
 pub fn Place.is_silent(self) -> Bool { self is not :known(_) }
 
+// Whether the steps go straight from one place to the other.
+pub spec fn crosses(steps: [Step], from: Place, to: Place) -> Bool {
+  any at in 1..steps.size { steps[at - 1].places.has(from) and steps[at].places.has(to) }
+}
+
 // Whether the points are just the routers that sent these replies.
 spec fn are_senders(
   points: [Point],
@@ -95,7 +100,7 @@ pub fn destinations(all: [Route]) -> Set<Place> {
 }
 
 // The location, and then the routers that answered each hop.
-fn points_by_hop(location: Str, trace: Trace, directory: Directory) -> List<List<Point>> {
+pub fn points_by_hop(location: Str, trace: Trace, directory: Directory) -> List<List<Point>> {
   claim result.size == trace.hops.size + 1 and result[0] == [Point.location(location)]
   claim every at, replies in trace.hops {
     are_senders(result[at + 1], replies, location, trace, directory)
@@ -184,7 +189,7 @@ spec fn is_faithful(step: Step, route: Int, hops: [List<Point>]) -> Bool {
 }
 
 // Whether the steps cover every hop once, in order, and say just what was recorded.
-spec fn covers(steps: [Step], route: Int, hops: [List<Point>]) -> Bool {
+pub spec fn covers(steps: [Step], route: Int, hops: [List<Point>]) -> Bool {
   not steps.is_empty()
     and steps[0].hop == 0
     and (every at in 1..steps.size { steps[at].hop == steps[at - 1].hop + steps[at - 1].length })

@@ -1,7 +1,7 @@
 // Decides which traces are slow, and finds the links that only they use.
 import graph
 import ./network { Network }
-import ./routes { Place, Route, Step }
+import ./routes { Place, Route, crosses }
 import ./traces { Milliseconds }
 
 // A trace that's `unmeasured` neither accuses a link nor clears it.
@@ -26,10 +26,6 @@ pub data Suspects {
   is_suspect: List<Bool>,    // for each link
   is_shared: List<Bool>,     // for each link, whether it's a suspect at several slow locations
   stretches: List<Stretch>,  // the most widely shared first
-}
-
-spec fn crosses(steps: [Step], from: Place, to: Place) -> Bool {
-  any at in 1..steps.size { steps[at - 1].places.has(from) and steps[at].places.has(to) }
 }
 
 spec fn is_crossed_by(
