@@ -10,6 +10,16 @@ pub type Health = slow | healthy | unmeasured
 pub data Criteria { slow_locations: List<Text> = [], limit: Milliseconds? = none }
 
 pub fn Criteria.judge(self, route: Route) -> Health {
+  // Nobody is accused without being named or timed, and under a limit only a quick answer clears.
+  spec is_named = @slow_locations.has(route.location)
+  spec is_timed = any arrival in route.arrivals { arrival.reply.time is not none }
+  spec is_quick = @limit is none or any arrival in route.arrivals {
+    arrival.reply.time is some(taken) and @limit is some(most) and taken <= most
+  }
+
+  claim (result == :healthy) == (not is_named and is_quick)
+  claim (result == :slow) == (is_named or (is_timed and not is_quick))
+
   if @slow_locations.has(route.location) { return :slow }
   limit = @limit else return :healthy
 
@@ -40,6 +50,30 @@ spec fn is_crossed_by(
   }
 }
 
+spec fn is_crossed_from(
+  location: Text,
+  wanted: Health,
+  all: [Route],
+  healths: [Health],
+  from: Place,
+  to: Place,
+) -> Bool {
+  any at in 0..all.size {
+    at < healths.size
+      and healths[at] == wanted
+      and all[at].location == location
+      and crosses(all[at].steps, from, to)
+  }
+}
+
+spec fn has_two_slow_locations(all: [Route], healths: [Health], from: Place, to: Place) -> Bool {
+  any one: Text, other: Text {
+    one != other
+      and is_crossed_from(one, :slow, all, healths, from, to)
+      and is_crossed_from(other, :slow, all, healths, from, to)
+  }
+}
+
 // Links are compared by their places and not their nodes, since a router may be drawn twice.
 pub fn find(merged: Network, all: [Route], healths: [Health]) -> Suspects {
   require healths.size == all.size
@@ -57,11 +91,39 @@ pub fn find(merged: Network, all: [Route], healths: [Health]) -> Suspects {
         ))
   }
 
+  claim result.is_shared.size == merged.links.size
+  claim every at, link in merged.links {
+    result.is_shared[at]
+      == (result.is_suspect[at]
+        and has_two_slow_locations(all, healths, merged.places[link.from], merged.places[link.to]))
+  }
+
   slow = crossings(:slow, all, healths)
   healthy = crossings(:healthy, all, healths)
   var is_suspect = List<Bool>(), locations = List<List<Text>>()
-  for link in merged.links {
+  for number, link in merged.links {
+    invariant locations.size == number and is_suspect.size == number
+    invariant every at in 0..number {
+      (locations[at].size >= 2)
+        == (is_suspect[at]
+          and has_two_slow_locations(
+            all,
+            healths,
+            merged.places[merged.links[at].from],
+            merged.places[merged.links[at].to],
+          ))
+    }
+
     ends = (merged.places[link.from], merged.places[link.to])
+    prove (slow.get(ends) is some(names) and names.keys().size >= 2)
+        == has_two_slow_locations(all, healths, ends.0, ends.1) by {
+      if slow.get(ends) is some(names) and names.keys().size >= 2 {
+        prove names.keys()[0] != names.keys()[1]
+        prove lists(slow, names.keys()[0], ends.0, ends.1)
+          and lists(slow, names.keys()[1], ends.0, ends.1)
+      }
+    }
+
     is_only_slow = slow.has(ends) and not healthy.has(ends)
     is_suspect.push(is_only_slow)
     locations.push(
@@ -79,10 +141,18 @@ pub fn find(merged: Network, all: [Route], healths: [Health]) -> Suspects {
 // The locations of the routes that go straight from one place to another.
 type Crossings = Map<(Place, Place), Set<Text>>
 
+spec fn lists(found: Crossings, location: Text, from: Place, to: Place) -> Bool {
+  found.get((from, to)) is some(names) and names.has(location)
+}
+
 fn crossings(wanted: Health, all: [Route], healths: [Health]) -> Crossings {
   require healths.size == all.size
   claim every from: Place, to: Place {
     result.has((from, to)) == is_crossed_by(wanted, all, healths, from, to)
+  }
+
+  claim every name: Text, from: Place, to: Place {
+    lists(result, name, from, to) == is_crossed_from(name, wanted, all, healths, from, to)
   }
 
   var found: Crossings = Map()
@@ -98,6 +168,12 @@ fn add_route(edit found: Crossings, route: Route) {
     found.has((from, to)) == ((old found).has((from, to)) or crosses(route.steps, from, to))
   }
 
+  claim every name: Text, from: Place, to: Place {
+    lists(found, name, from, to)
+      == (lists(old found, name, from, to)
+        or (name == route.location and crosses(route.steps, from, to)))
+  }
+
   for at in 1..route.steps.size {
     add_step(edit found, route.steps[at - 1].places, route.steps[at].places, route.location)
   }
@@ -108,7 +184,19 @@ fn add_step(edit found: Crossings, starts: [Place], ends: [Place], location: Str
     found.has((from, to)) == ((old found).has((from, to)) or (starts.has(from) and ends.has(to)))
   }
 
+  claim every name: Text, from: Place, to: Place {
+    lists(found, name, from, to)
+      == (lists(old found, name, from, to)
+        or (name == location and starts.has(from) and ends.has(to)))
+  }
+
   for row, start in starts {
+    invariant every name: Text, from: Place, to: Place {
+      lists(found, name, from, to)
+        == (lists(old found, name, from, to)
+          or (name == location and starts[..row].has(from) and ends.has(to)))
+    }
+
     invariant every from: Place, to: Place {
       found.has((from, to))
         == ((old found).has((from, to)) or (starts[..row].has(from) and ends.has(to)))
@@ -116,6 +204,12 @@ fn add_step(edit found: Crossings, starts: [Place], ends: [Place], location: Str
 
     spec before = found
     for column, end in ends {
+      invariant every name: Text, from: Place, to: Place {
+        lists(found, name, from, to)
+          == (lists(before, name, from, to)
+            or (name == location and from == start and ends[..column].has(to)))
+      }
+
       invariant every from: Place, to: Place {
         found.has((from, to))
           == (before.has((from, to)) or (from == start and ends[..column].has(to)))
