@@ -10,8 +10,28 @@ pub data Band { owner: Text, first_column: Int, last_column: Int }
 
 pub data Columns { count: Int, of_node: List<Int>, bands: List<Band>, band_of_node: List<Int?> }
 
+// Rule 6: whether a place belongs in a band with this owner, or in no band if that's none.
+spec fn belongs(place: Place, owner: Text?, listed: Directory) -> Bool {
+  match place {
+    :known(:router(name)) => owner == listed.router_owner(name)
+    :known(:address(address)) => owner == listed.address_owner(address)
+    :known(:location(_) | :local(_, _)) | :lost(_, _) => owner is none
+    :gap(gap) => owner is none
+      or every end in gap.before + gap.after { point_owner(end, listed) == owner }
+  }
+}
+
+spec fn is_banded_rightly(place: Place, band: Int?, bands: [Band], listed: Directory) -> Bool {
+  number = band else return belongs(place, none, listed)
+  0 <= number < bands.size and belongs(place, bands[number].owner, listed)
+}
+
 pub fn assign(merged: Network, all: [Route], listed: Directory) -> Columns {
   claim every link in merged.links { result.of_node[link.from] < result.of_node[link.to] }
+  claim result.band_of_node.size == merged.places.size
+  claim every node, place in merged.places {
+    is_banded_rightly(place, result.band_of_node[node], result.bands, listed)
+  }
 
   owners = merged.places.map(place => place_owner(place, listed))
   is_dead_end = find_dead_ends(merged, all)
@@ -36,6 +56,16 @@ pub fn assign(merged: Network, all: [Route], listed: Directory) -> Columns {
 
   var bands = List<Band>(), band_of_node = List<Int?>.filled(stages.size, none)
   for node, stage in stages {
+    invariant band_of_node.size == stages.size
+    invariant every later in node..stages.size { band_of_node[later] is none }
+    invariant every done in 0..node {
+      if band_of_node[done] is some(number) {
+        0 <= number < bands.size and owners[done] == bands[number].owner
+      } else {
+        owners[done] is none
+      }
+    }
+
     owner = owners[node] else continue
     band = Band {
       owner,
@@ -56,6 +86,8 @@ pub fn assign(merged: Network, all: [Route], listed: Directory) -> Columns {
 
 // Nobody knows whose a silent hop is, so a gap is only put in a band that has both of its ends.
 fn place_owner(place: Place, listed: Directory) -> Text? {
+  claim belongs(place, result, listed)
+
   match place {
     :known(point) => point_owner(point, listed)
     :gap(gap) => {
