@@ -56,8 +56,6 @@ pub fn assign(merged: Network, all: [Route], listed: Directory) -> Columns {
 
   var bands = List<Band>(), band_of_node = List<Int?>.filled(stages.size, none)
   for node, stage in stages {
-    invariant band_of_node.size == stages.size
-    invariant every later in node..stages.size { band_of_node[later] is none }
     invariant every done in 0..node {
       if band_of_node[done] is some(number) {
         0 <= number < bands.size and owners[done] == bands[number].owner

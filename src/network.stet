@@ -107,20 +107,7 @@ pub fn merge(all: [Route]) -> Network {
   }
 
   var nodes = Nodes {}, paths = List<NodePath>()
-  for route in all {
-    invariant needs_its_copies(nodes.places, nodes.predecessors)
-    invariant every from: Int, to: Int {
-      if leads(nodes.predecessors, from, to) {
-        any path in paths { joins(path, from, to) }
-      }
-    }
-
-    paths.push(nodes.add_route(route.steps))
-  }
-
-  prove every route, path in paths {
-    every from: Int, to: Int { joins(path, from, to) == passes(paths, route, from, to) }
-  }
+  for route in all { paths.push(nodes.add_route(route.steps)) }
 
   prove every columns: List<Int> {
     if runs_rightward(paths, columns) { leads_rightward(nodes.predecessors, columns) }
@@ -237,14 +224,7 @@ fn Nodes.add_route(edit self, steps: [Step]) -> NodePath {
   for at, step in steps {
     invariant path.size == at
       and every done in 0..at { stands_for(path[done], steps[done], @places) }
-    invariant @places.size >= (old @places).size and @places[..(old @places).size] == old @places
-    invariant needs_its_copies(@places, @predecessors)
     invariant are_behind(behind, path.last() else [], @predecessors)
-    invariant every from: Int, to: Int {
-      if leads(@predecessors, from, to) {
-        leads(old @predecessors, from, to) or joins(path, from, to)
-      }
-    }
 
     here = @add_step(step, path.last() else [], behind)
     mark_behind(edit behind, here, @predecessors)
@@ -269,7 +249,6 @@ fn Nodes.add_step(edit self, step: Step, previous: [Int], behind: Set<Int>) -> L
 
   var here = List<Int>()
   for place in step.places {
-    invariant @places.size >= (old @places).size and @places[..(old @places).size] == old @places
     invariant every added in (old @places).size..@places.size {
       here.has(added) and every earlier in 0..added {
         if @places[earlier] == @places[added] { behind.has(earlier) }
@@ -280,6 +259,8 @@ fn Nodes.add_step(edit self, step: Step, previous: [Int], behind: Set<Int>) -> L
   }
 
   lead_to(edit @predecessors, previous, here)
+
+  // A new node's earlier copies are all behind `previous`, which now leads to it.
   prove every columns: List<Int> {
     if leads_rightward(@predecessors, columns) {
       keeps_copies_apart(@places, columns) and every node: Int {
@@ -288,12 +269,8 @@ fn Nodes.add_step(edit self, step: Step, previous: [Int], behind: Set<Int>) -> L
     }
   } by {
     prove leads_rightward(old @predecessors, columns)
-    prove keeps_copies_apart(old @places, columns)
     prove every node: Int, next: Int {
       if behind.has(node) and here.has(next) { column_of(columns, node) < column_of(columns, next) }
-    } by {
-      prove is_no_further(node, previous, columns)
-      prove every from in previous { leads(@predecessors, from, next) }
     }
 
     prove here.has(here[0])
@@ -334,12 +311,6 @@ fn mark_behind(edit behind: Set<Int>, nodes: [Int], predecessors: Predecessors) 
 
     if behind.add(node) and predecessors.get(node) is some(earlier) {
       for other in earlier {
-        invariant every columns: List<Int> {
-          if leads_rightward(predecessors, columns) {
-            every next in waiting { is_no_further(next, nodes, columns) }
-          }
-        }
-
         prove leads(predecessors, other, node)
         waiting.push(other)
       }

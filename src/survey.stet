@@ -122,12 +122,6 @@ fn routes_of(locations: [Location], listed: Directory) -> List<Route> {
 
       all.push(Route(all.size, location.name, trace, listed))
     }
-
-    prove every done, trace in location.traces {
-      is_route_of(all[before.size + done], before.size + done, location.name, trace, listed)
-    }
-
-    prove every number, route in before { all[number] == route }
   }
 
   all

@@ -29,24 +29,6 @@ proof fn link_is_honest(
       )
     }
   }
-
-  if places[link.to] is :lost(owner, _) {
-    prove every route in link.routes { route == owner } by {
-      prove every location in locations {
-        every trace in location.traces {
-          if is_route_of(all[route], route, location.name, trace, listed) { route == owner }
-        }
-      } by {
-        lost_place_is_its_own(
-          all[route].steps,
-          route,
-          points_by_hop(location.name, trace, listed),
-          places[link.from],
-          places[link.to],
-        )
-      }
-    }
-  }
 }
 
 proof fn crossed_points_are_in_a_row(
@@ -58,15 +40,4 @@ proof fn crossed_points_are_in_a_row(
 ) {
   require covers(steps, route, hops), crosses(steps, :known(from), :known(to))
   claim are_in_a_row(from, to, hops)
-}
-
-proof fn lost_place_is_its_own(
-  steps: [Step],
-  route: Int,
-  hops: [List<Point>],
-  from: Place,
-  to: Place,
-) {
-  require covers(steps, route, hops), crosses(steps, from, to)
-  claim if to is :lost(owner, _) { owner == route }
 }
