@@ -4,6 +4,7 @@
 - **What makes a trace slow?** The spec doesn't say, and a fixed limit would blame distant locations. So the user names the slow locations, gives a time limit, or both. With neither, nothing is highlighted.
 - **Which links did a trace use when several routers answered one hop?** A trace doesn't record that. It's drawn through all of them, and joined to every router of the next hop. If that hop has several too, some of those links may not exist, so they're drawn thinner. They still count as used.
 - **Is a gap a link?** For highlighting it is. A gap that only slow traces cross is highlighted, even if a healthy trace joins the same two routers some other way.
+- **Are paths parallel if they pass two cards of one router?** They're listed as parallel, since the list describes the picture. So where a router is drawn twice, two listed paths may pass the very same routers.
 
 ## Rules that must always hold
 1. I can follow every trace from its location, left to right, through all of its hops in their recorded order.
@@ -14,9 +15,11 @@
 6. A router is drawn in its owner's band and in no other, and nothing hides it.
 
 ## Other rules
-- A private address, such as 10.0.0.1, is a different router at each location, unless it's the destination in the trace's heading, or the table names its router or has a row for it within its private range.
+- A private address, such as 10.0.0.1, is a different router at each location, unless it's the destination in the trace's heading, or the table names its router or has a row for it within its private range. Such a local router has no owner, even under a row for 0.0.0.0/0.
+- An IPv4-mapped address or network is read as IPv4, and a zone such as `%eth0` is ignored.
 - A router is drawn more than once, and says so, if a trace loops or traces pass routers in conflicting orders. Highlights treat its cards as one router.
 - A stretch isn't listed or numbered if all of its links are in the stretches above it, as when a trace loops. It's still deep yellow wherever it's drawn.
+- Branches of a split that have rejoined count as one from there on. If they meet at several cards, only one of the first is listed.
 - A hop whose line is missing is silent. A hop at which any probe was answered isn't.
 - Silence at the end of a trace merges with nothing, and isn't joined to the destination.
 - mtr and a traceroute saved without its heading don't name their destination. It's taken to be the last hop, unless that's silent or reported an error such as `!H`. So such a trace that was cut short looks as if it arrived.

@@ -21,12 +21,17 @@ Each trace is a line of its own, from its location on the left to the destinatio
 - A **thin line** joins two hops that were each answered by several routers, so that link may not exist.
 
 ## What's proved, and what isn't
-These are proved of the model that the picture is drawn from:
-- A trace's steps cover each of its hops once, in order. Each silent stretch is one gap, with its true length and the routers at its ends, and one that never ends belongs to that trace alone.
-- Merging keeps every trace's steps in order, and only equal places share a node. So gaps merge only when they have the same length and the same known ends.
-- A link is given the silent style exactly when one of its ends is a gap.
-- A link is marked for highlighting exactly when a slow trace goes straight from one of its ends to the other and no healthy trace does.
+The proofs begin with the traces and the table as they were read, and end at the model that the picture is drawn from. They cover the runs that finish, and don't rule out a panic.
+- **Hops.** Every trace has a route, whose steps cover each of its hops once, in order, with just the routers that answered. Each silent stretch is one gap, with its true length and the routers at its ends, and one that never ends belongs to that trace alone.
+- **Routers.** Two different addresses are one router exactly when the table gives them the same router name. An address is the same router everywhere, unless it's private and unlisted. Then it's one router at each location, and one more in the traces whose heading names it. Looking an address up in the table, and telling whether it's private, are only tested.
+- **Merging.** Only equal places share a node, so gaps merge only when they have the same length and the same known ends. Equal places do share one, unless the links put one of them to the right of the other. That a gap's ends are equal in whatever order their routers answered is only tested.
+- **Links.** They join just the consecutive steps of each route, and carry just the routes that pass them. Two routers are linked directly only if they answered two hops in a row of some trace. A link is given the silent style exactly when one of its ends is a gap.
+- **Slow traces.** A trace is slow exactly when its location is named, or its quickest answer from the destination is over the limit. With a limit, one that has no time is never healthy. Picking out the destination's answers is only tested.
+- **Highlights.** A link is marked exactly when a slow trace goes straight from one of its ends to the other and no healthy trace does. It's marked for deep yellow exactly when those slow traces come from several locations.
+- **Bands.** A router is assigned to a band of the owner that's looked up for it, or to none if it has none. A gap is only assigned to a band whose owner has all of its ends. Where bands and cards are drawn is only tested.
 
-That every link runs from left to right is checked on every run.
+That the network has no cycle, and that every link runs from left to right, are checked on every run.
 
-The rest is only tested: reading the files, deciding which addresses are one router and which traces are slow, joining the nodes with links, finding shared stretches and parallel paths, the layout and the SVG. One test follows generated traces through the finished SVG by its shapes alone, and checks their order, gaps and highlights. A script runs 500 locations. 3,000 take about two seconds, though the picture is then too tall to be of much use.
+The rest is only tested: reading the files and options, the lists of shared stretches and parallel paths, the layout and the SVG. Generated incidents mix all three formats, aliases, private and IPv6 addresses, loops, unmeasured traces and locations with several traces. Tests read each one's finished SVG by its shapes and words, and compare its lines, gaps, highlights, bands and stretches with a plain model. They also check that nothing hides a card, and check the parallel paths by a slow search. All of the traces were written or generated for the tests, and none is a real capture.
+
+A script runs 500 locations. 3,000 take about two seconds, though the picture is then too tall to be of much use.
