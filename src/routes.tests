@@ -47,3 +47,8 @@ test "a destination that answers two hops has its quickest time, with a heading 
   hops = "1 192.0.2.1 2 ms 192.0.2.9 7 ms\n2 192.0.2.9 300 ms"
   expect route_from("ams", "{heading}{hops}").time() == 7
 }
+
+test "with no heading, a trace that's caught in a loop hasn't arrived" {
+  text = "1 192.0.2.1 1 ms\n2 192.0.2.2 2 ms\n3 192.0.2.1 2 ms\n4 192.0.2.2 3 ms"
+  expect route_from("ams", text).arrivals.is_empty()
+}
