@@ -49,12 +49,7 @@ fn journey(site: Site, at: Int, limit: Int?) -> Journey {
     hops.push(stops.sorted_by(stop => stop.title[..]))
   }
 
-  wanted: List<Stop> = if run.tool is :linux(host) {
-    [router(host, site, run)]
-  } else {
-    hops[hops.size - 1]
-  }
-
+  wanted = Set.of(targets(run).map(host => router(host, site, run))).keys()
   has_arrived = hops.any(stops => stops.any(stop => wanted.has(stop)))
 
   // mtr only times the first router of a hop.
@@ -68,6 +63,28 @@ fn journey(site: Site, at: Int, limit: Int?) -> Journey {
     health: health(site.is_named_slow, limit, time),
     steps: with_gaps(hops, name),
     destinations: if has_arrived { wanted } else { [] },
+  }
+}
+
+// Where the run was headed, as far as its record says.
+fn targets(run: Run) -> List<Host> {
+  if run.tool is :linux(host) { return [host] }
+  answered = run.hops.filter(hosts => not hosts.is_empty())
+  last = run.hops[run.hops.size - 1]
+  is_loop = last.any(host => {
+    turns = answered.map(hosts => hosts.any(other => usual(other) == usual(host)))
+    not turns.is_sorted()
+  })
+
+  if is_loop { [] } else { last }
+}
+
+// The same address, in its usual spelling.
+fn usual(host: Host) -> Host {
+  match host {
+    :a_mapped => :a
+    :six_in_full => :six
+    else => host
   }
 }
 
