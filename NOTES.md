@@ -22,7 +22,7 @@
 - Branches of a split that have rejoined count as one from there on. If they meet at several cards, only one of the first is listed.
 - A hop whose line is missing is silent. A hop at which any probe was answered isn't.
 - Silence at the end of a trace merges with nothing, and isn't joined to the destination.
-- mtr and a traceroute saved without its heading don't name their destination. It's taken to be the last hop, unless that's silent or reported an error such as `!H`. So such a trace that was cut short looks as if it arrived.
+- mtr and a traceroute saved without its heading don't name their destination. It's taken to be the last hop, unless that's silent, reported an error such as `!H`, or is in a loop: its address answered earlier, and then only others did. So such a trace that was cut short looks as if it arrived.
 - With `--slow-over`, a trace with no time from its destination is *unmeasured*, unless `--slow` names it. It's gray, and neither accuses a link nor clears one. Without that option, every trace that isn't named is healthy, even if it didn't arrive, since many servers ignore probes.
 - A name in `--slow` that isn't a location is refused, and so is an `--out` that's one of the inputs.
 - A location's name is its file's, without the folder or the extension. Files that would share a name go by their paths as given.

@@ -77,15 +77,8 @@ pub fn Route.new(number: Int, location: Str, trace: Trace, directory: Directory)
     }
   }
 
-  arrivals = if trace.destination is some(address) {
-    destination = identify(address, location, trace, directory)
-    sightings.filter(sighting => sighting.point == destination)
-  } else {
-    sightings.filter(
-      sighting => hops[trace.hops.size].has(sighting.point) and not trace.was_rejected
-    )
-  }
-
+  ends = trace.destinations().map(address => identify(address, location, trace, directory))
+  arrivals = sightings.filter(sighting => ends.has(sighting.point))
   Route { location, steps: measure_gaps(number, hops), sightings, arrivals }
 }
 

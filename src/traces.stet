@@ -15,6 +15,23 @@ pub data Trace {
   was_rejected: Bool = false,
 }
 
+// Where the trace was headed. If no heading says, it's whatever answered the last hop, unless the
+// trace stopped there because of an error or a loop.
+pub fn Trace.destinations(self) -> List<Addr> {
+  if @destination is some(named) { return [named] }
+  last = (@hops.last() else return []).map(reply => reply.address)
+  if @was_rejected or last.any(address => @has_passed_on(address)) { [] } else { last }
+}
+
+// Whether the address answered a hop, and only other routers answered a later one.
+fn Trace.has_passed_on(self, address: Addr) -> Bool {
+  first =
+    @hops.find_where(replies => replies.any(reply => reply.address == address)) else return false
+  @hops[first..].any(
+    replies => not replies.is_empty() and replies.all(reply => reply.address != address)
+  )
+}
+
 pub table Problem | message: Str {
   no_trace        | "there's no trace here"
   no_hops         | "this trace has no hops"
