@@ -52,3 +52,10 @@ test "with no heading, a trace that's caught in a loop hasn't arrived" {
   text = "1 192.0.2.1 1 ms\n2 192.0.2.2 2 ms\n3 192.0.2.1 2 ms\n4 192.0.2.2 3 ms"
   expect route_from("ams", text).arrivals.is_empty()
 }
+
+test "a private destination is one server, with a heading or without" {
+  hops = "1 10.0.0.1 1 ms\n2 10.0.0.9 2 ms"
+  ams = route_from("ams", "traceroute to x (10.0.0.9)\n{hops}")
+  fra = route_from("fra", hops)
+  expect ams.steps[1] != fra.steps[1] and ams.steps[2] == fra.steps[2]
+}
