@@ -55,8 +55,8 @@ test "a trace that's caught in a loop is never timed, and has no destination" (
   }
 }
 
-test "a trace that ends at its server is timed, however many hops that answers" (lead: Lead) {
-  server = Host.z
+test "a trace that ends at its server is timed, and meets the others there" (lead: Lead) {
+  server = each(Host.z, Host.six, Host.server, Host.listed_private, Host.private_server)
   endings: List<List<List<Host>>> = [
     [[server]],
     [[server], [server]],

@@ -89,7 +89,7 @@ fn usual(host: Host) -> Host {
 }
 
 fn router(host: Host, site: Site, run: Run) -> Stop {
-  is_local = host.is_private and run.tool != :linux(host)
+  is_local = host.is_private and not targets(run).has(host)
   Stop { title: host.title, context: if is_local { site.name } else { "" }, owner: host.owner }
 }
 

@@ -60,6 +60,9 @@ pub fn Route.new(number: Int, location: Str, trace: Trace, directory: Directory)
   claim result.location == location
   claim covers(result.steps, number, points_by_hop(location, trace, directory))
 
+  // Traces converge: a destination is never a different router at each location.
+  claim every arrival in result.arrivals { arrival.point is not :local(_, _) }
+
   // A router comes straight after a gap just if the hop before it was silent.
   claim every at in 1..result.steps.size {
     if not result.steps[at].places.any(place => place.is_silent()) and result.steps[at].hop > 1 {
