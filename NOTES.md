@@ -15,7 +15,7 @@
 6. A router is drawn in its owner's band and in no other, and nothing hides it.
 
 ## Other rules
-- A private address, such as 10.0.0.1, is a different router at each location, unless it's the destination in the trace's heading, or the table names its router or has a row for it within its private range. Such a local router has no owner, even under a row for 0.0.0.0/0.
+- A private address, such as 10.0.0.1, is a different router at each location, unless it's the trace's destination, or the table names its router or has a row for it within its private range. Such a local router has no owner, even under a row for 0.0.0.0/0.
 - An IPv4-mapped address or network is read as IPv4, and a zone such as `%eth0` is ignored.
 - A router is drawn more than once, and says so, if a trace loops or traces pass routers in conflicting orders. Highlights treat its cards as one router.
 - A stretch isn't listed or numbered if all of its links are in the stretches above it, as when a trace loops. It's still deep yellow wherever it's drawn.

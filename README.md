@@ -23,7 +23,7 @@ Each trace is a line of its own, from its location on the left to the destinatio
 ## What's proved, and what isn't
 The proofs begin with the traces and the table as they were read, and end at the model that the picture is drawn from. They cover the runs that finish, and don't rule out a panic.
 - **Hops.** Every trace has a route, whose steps cover each of its hops once, in order, with just the routers that answered. Each silent stretch is one gap, with its true length and the routers at its ends, and one that never ends belongs to that trace alone.
-- **Routers.** Two different addresses are one router exactly when the table gives them the same router name. An address is the same router everywhere, unless it's private and unlisted. Then it's one router at each location, and one more in the traces whose heading names it. Looking an address up in the table, and telling whether it's private, are only tested.
+- **Routers.** Two different addresses are one router exactly when the table gives them the same router name. An address is the same router everywhere, unless it's private and unlisted. Then it's one router at each location, and one more in the traces whose destination it is. Looking an address up in the table, and telling whether it's private, are only tested.
 - **Merging.** Only equal places share a node, so gaps merge only when they have the same length and the same known ends. Equal places do share one, unless the links put one of them to the right of the other. That a gap's ends are equal in whatever order their routers answered is only tested.
 - **Links.** They join just the consecutive steps of each route, and carry just the routes that pass them. Two routers are linked directly only if they answered two hops in a row of some trace. A link is given the silent style exactly when one of its ends is a gap.
 - **Slow traces.** A trace is slow exactly when its location is named, or its quickest answer from the destination is over the limit. With a limit, one that has no time is never healthy. Picking out the destination's answers is only tested.

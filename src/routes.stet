@@ -122,7 +122,7 @@ fn senders(replies: [Reply], location: Str, trace: Trace, directory: Directory) 
 
 fn identify(address: Addr, location: Str, trace: Trace, directory: Directory) -> Point {
   if directory.router_name(address) is some(name) { return :router(name) }
-  if directory.is_local(address) and trace.destination != address {
+  if directory.is_local(address) and not trace.destinations().has(address) {
     return :local(location, address)
   }
 
@@ -150,14 +150,14 @@ pub proof fn same_router(
   }
 
   // A private address is local to its location, except in traces that are headed for it.
+  spec is_end = trace.destinations().has(address)
+  spec is_other_end = other_trace.destinations().has(address)
   claim if address == other {
     is_same
       == (directory.router_name(address) is not none
         or not directory.is_local(address)
-        or (trace.destination == address and other_trace.destination == address)
-        or (trace.destination != address
-          and other_trace.destination != address
-          and location == other_location))
+        or (is_end and is_other_end)
+        or (not is_end and not is_other_end and location == other_location))
   }
 }
 
