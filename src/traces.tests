@@ -92,3 +92,8 @@ test "BSD's AS number may begin a hop's further line" {
   expect outline(parse("1 [AS1] 192.0.2.1 1 ms\n  [AS2] b.example (192.0.2.2) 2 ms")[0])
     == "192.0.2.1@1.000|192.0.2.2@2.000"
 }
+
+test "a file may hold several BSD runs" {
+  run = "$ traceroute origin\n 1  192.0.2.1  1 ms\n 2  192.0.2.9  5 ms\n"
+  expect parse(run + run).map(outline) == List.filled(2, "192.0.2.1@1.000 192.0.2.9@5.000")
+}
