@@ -86,15 +86,10 @@ pub fn Incident.new(seed: u32) -> Incident {
   trunk = List.filled_by(2 + rng.below(4), _ => random_hop(edit rng)) + [[destination]]
   var sites = List<Site>()
   for number in 0..1 + rng.below(5) {
-    runs = List.filled_by(pick([1, 1, 1, 2, 3], edit rng), at => {
-      // Only a file's first trace can do without a heading.
-      tools: List<Tool> = [
-        :linux(destination),
-        :linux(destination),
-        :mtr,
-        if at == 0 { :bsd } else { :mtr },
-      ]
-      Run { tool: pick(tools, edit rng), hops: varied(trunk, edit rng) }
+    tools: List<Tool> = [:linux(destination), :linux(destination), :mtr, :bsd]
+    runs = List.filled_by(pick([1, 1, 1, 2, 3], edit rng), _ => Run {
+      tool: pick(tools, edit rng),
+      hops: varied(trunk, edit rng),
     })
 
     sites.push(Site { name: "site{number}", runs, is_named_slow: rng.below(5) < 3 })

@@ -1,3 +1,5 @@
+import ./incidents { Incident, Site }
+
 // Writes each hop as `address@time`, with | between a hop's replies and * for silence.
 fn outline(trace: Trace) -> Text {
   trace.hops
@@ -96,4 +98,10 @@ test "BSD's AS number may begin a hop's further line" {
 test "a file may hold several BSD runs" {
   run = "$ traceroute origin\n 1  192.0.2.1  1 ms\n 2  192.0.2.9  5 ms\n"
   expect parse(run + run).map(outline) == List.filled(2, "192.0.2.1@1.000 192.0.2.9@5.000")
+}
+
+test "a file's runs are read as each would be alone, whichever tools made them" (seed: u32) {
+  runs = Incident(seed).sites.flat_map(site => site.runs)
+  site = Site { name: "edge", runs, is_named_slow: false }
+  expect parse(site.file()) == runs.flat_map(run => parse(Site { ..site, runs: [run] }.file()))
 }
