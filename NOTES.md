@@ -20,6 +20,7 @@
 - A router is drawn more than once, and says so, if a trace loops or traces pass routers in conflicting orders. Highlights treat its cards as one router.
 - A stretch isn't listed or numbered if all of its links are in the stretches above it, as when a trace loops. It's still deep yellow wherever it's drawn.
 - Branches of a split that have rejoined count as one from there on. If they meet at several cards, only one of the first is listed.
+- A heading begins a new trace in a file, and so does a traceroute line that goes back to hop 1.
 - A hop whose line is missing is silent. A hop at which any probe was answered isn't.
 - Silence at the end of a trace merges with nothing, and isn't joined to the destination.
 - mtr and a traceroute saved without its heading don't name their destination. It's taken to be the last hop, unless that's silent, reported an error such as `!H`, or is in a loop: its address answered earlier, and then only others did. So such a trace that was cut short looks as if it arrived.

@@ -50,7 +50,7 @@ type Format = traceroute | mtr(columns: List<Text>)
 // A hop's number is a packet's time to live, which is one byte.
 const max_hop_number = 255
 
-// Returns every trace in a file. Each heading begins a new one.
+// Returns every trace in a file. Each heading begins a new one, and so does going back to hop 1.
 pub fn parse(text: Str) -> List<Trace> {
   var traces = List<Trace>(), heading_line = 1, format = Format.traceroute
   for index, line in text.trim_prefix("\u{feff}").lines() {
@@ -67,7 +67,12 @@ pub fn parse(text: Str) -> List<Trace> {
     }
 
     // BSD prints its heading to standard error, so a saved trace may begin at its first hop.
-    if traces.is_empty() { traces.push(Trace {}) }
+    is_restart = words[0] == "1" and traces.last() is some(last) and not last.hops.is_empty()
+    if traces.is_empty() or is_restart {
+      traces.push(Trace {})
+      format = :traceroute
+    }
+
     edit trace = traces[traces.size - 1]
     trace.add_line(words, format) catch problem { fail BadTrace { line_number, problem } }
   }

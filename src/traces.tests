@@ -54,11 +54,12 @@ test "a damaged trace is refused, with its line" {
   expect parse("1 *\n{heading}") fails BadTrace { line_number: 2, problem: :no_hops }
   expect parse("1 *\nhello") fails BadTrace { line_number: 2, problem: :unknown_line }
   expect parse("traceroute to x y") fails BadTrace { line_number: 1, problem: :bad_heading }
-  expect parse("2 *\n{each("0", "1", "2", "256")} *") fails BadTrace {
+  expect parse("2 *\n{each("0", "2", "256")} *") fails BadTrace {
     line_number: 2,
     problem: :bad_hop_number,
   }
 
+  expect parse("3 *\n2 *") fails BadTrace { line_number: 2, problem: :bad_hop_number }
   expect parse(
     each("1 host 1 ms", "1 1 ms", "1 192.0.2.1 -1 ms", "1 192.0.2.300 1 ms")
   ) fails BadTrace { line_number: 1, problem: :bad_probe }
