@@ -68,3 +68,9 @@ test "a table that's damaged or contradicts itself is refused, with its line" {
     ..,
   }
 }
+
+test "a narrower row takes an address out of a router's range" {
+  directory = parse("address,router,owner\n192.0.2.0/30,core,Us\n192.0.2.2,,Them")
+  expect directory.router_name(ip("192.0.2.1")) == "core"
+  expect directory.router_name(ip("192.0.2.2")) is none
+}
