@@ -74,3 +74,36 @@ test "a narrower row takes an address out of a router's range" {
   expect directory.router_name(ip("192.0.2.1")) == "core"
   expect directory.router_name(ip("192.0.2.2")) is none
 }
+
+// A generated row lists a network of 1, 2, 4 or 8 addresses in 192.0.2.0/29.
+data SampleRow { start: SampleAddress, doublings: Doublings, has_router: Bool, has_owner: Bool }
+type SampleAddress = Int where 0 <= it < 8
+type Doublings = Int where 0 <= it <= 3
+
+fn SampleRow.size(self) -> Int { 1 << @doublings }
+
+fn SampleRow.has(self, address: Int) -> Bool { address / @size() == @start / @size() }
+
+// Its router and its owner are named after its network, so no two rows can disagree.
+fn SampleRow.network(self) -> Text { "192.0.2.{@start / @size() * @size()}/{32 - @doublings}" }
+
+test "the narrowest row wins, however the rows are nested or ordered" (samples: List<SampleRow>) {
+  rows = samples.filter(row => row.has_router or row.has_owner)
+  var text = "address,router,owner"
+  for row in rows {
+    cells = [row.has_router, row.has_owner].map(has => if has { row.network() } else { "" })
+    text.add("\n{row.network()},{cells.join(",")}")
+  }
+
+  directory = parse(text)
+  for address in 0..8 {
+    around = rows.filter(row => row.has(address)).sorted_by(row => row.size())
+    alias = around.first_where(row => row.has_router and row.size() == around[0].size())
+    expect directory.router_name(ip("192.0.2.{address}")) == alias?.network()
+
+    // Only a blank owner is filled in from a wider row.
+    owner = around.first_where(row => row.has_owner)?.network()
+    expect directory.address_owner(ip("192.0.2.{address}")) == owner
+    if alias is some(row) { expect directory.router_owner(row.network()) == owner }
+  }
+}
