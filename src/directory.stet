@@ -12,8 +12,13 @@ pub data BadTable { line_number: Int, message: Text }
 
 pub fn Directory.new() -> Directory { Directory {} }
 
-// Returns the name of the router that this address is an alias of.
-pub fn Directory.router_name(self, address: Addr) -> Text? { try @routers.longest_match(address) }
+// Returns the name of the router that this address is an alias of. The narrowest row decides, even
+// if it only has an owner.
+pub fn Directory.router_name(self, address: Addr) -> Text? {
+  host = host_network(address)
+  narrowest = (@routers.supernets(host) + @owners.supernets(host)).max_by(net => net.prefix_length)
+  try @routers.get(try narrowest)
+}
 
 pub fn Directory.address_owner(self, address: Addr) -> Text? { try @owners.longest_match(address) }
 
