@@ -89,3 +89,10 @@ test "each mistake has a message and an exit code" with scenarios {
 test "whatever fails, the picture is saved whole or not at all" with scenarios {
   with_tool(() => check_all_or_nothing("warsaw.txt -o out.svg"))
 }
+
+test "one file can't count as two locations" with scenarios {
+  with_tool(() => {
+    expect run_command("warsaw.txt madrid.txt ./warsaw.txt --slow-over 100")
+      == refusal(2, "warsaw.txt and ./warsaw.txt are the same file")
+  })
+}
