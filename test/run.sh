@@ -29,3 +29,16 @@ expect_text err 'no such file or folder'
 
 expect_exit 0 "$PROGRAM" --help
 expect_text out usage
+
+# A file is one location, however it's reached. A copy is another, and so is a pipe.
+mkdir folder
+ln -s ams.txt symbolic.txt
+ln ams.txt hard.txt
+ln -s . here
+for again in ./ams.txt "$PWD/ams.txt" folder/../ams.txt here/ams.txt symbolic.txt hard.txt; do
+  expect_exit 2 "$PROGRAM" ams.txt "$again"
+  expect_text err 'are the same file'
+done
+cp ams.txt copy.txt
+cat ams.txt | expect_exit 0 "$PROGRAM" ams.txt copy.txt /dev/stdin
+expect_text out 'Routes from 3 locations'
