@@ -25,7 +25,7 @@
 - Silence at the end of a trace merges with nothing, and isn't joined to the destination.
 - mtr and a traceroute saved without its heading don't name their destination. It's taken to be the last hop, unless that's silent, reported an error such as `!H`, or is in a loop: its address answered earlier, and then only others did. So such a trace that was cut short looks as if it arrived.
 - With `--slow-over`, a trace with no time from its destination is *unmeasured*, unless `--slow` names it. It's gray, and neither accuses a link nor clears one. Without that option, every trace that isn't named is healthy, even if it didn't arrive, since many servers ignore probes.
-- A name in `--slow` that isn't a location is refused, and so is an `--out` that's one of the inputs.
+- A name in `--slow` that isn't a location is refused. So is an `--out` that's one of the inputs, and a file of traces that's given twice, by any path or link.
 - A location's name is its file's, without the folder or the extension. Files that would share a name go by their paths as given.
 - A router's owner is the one on a row that names the router, or else that of the range of its first alias that has one. A table that contradicts itself is refused.
 - A router with no owner is in no band. A gap is in a band only if both of its ends have that owner. An owner may have several bands, as when a route leaves its network and comes back.

@@ -94,7 +94,21 @@ fn read_locations(files: [cli.File]) -> List<Location> {
     locations.push(Location { name, traces: found })
   }
 
+  check_all_differ(files)
   locations
+}
+
+// A file that's named in two ways would look like two locations that share all of their links.
+fn check_all_differ(files: [cli.File]) {
+  var paths = Map<(Int, Int), Text>()
+  for file in files {
+    stat = io.stat(file.path()) catch e { fail Failure { trouble: :unreadable, message: "{e}" } }
+    found = stat
+      else fail Failure { trouble: :unreadable, message: "{file.text()} has been removed" }
+    if paths.put((found.device, found.inode), file.text()) is some(earlier) {
+      fail Failure { trouble: :bad_usage, message: "{earlier} and {file.text()} are the same file" }
+    }
+  }
 }
 
 // A file's name, without its folder or its extension.
