@@ -133,3 +133,28 @@ test "each parallel is listed by its ends, and just those cards are tagged" (rec
     expect tags.map(tag => tag.text).join("/") == words.join(", ")
   }
 }
+
+// Two slow locations take each link from one of some routers to one of the next.
+fn crossing_stretches(left_count: Int, right_count: Int) -> Reading {
+  var sketches = List<Text>()
+  for from in "efghij".bytes[..left_count] {
+    for to in "klmnop".bytes[..right_count] { sketches.grow_by(2, "{Char(from)} {Char(to)} z") }
+  }
+
+  slow = List.filled_by(sketches.size, at => at)
+  Reading(svg(sketch_survey(sketches.map(sketch => sketch[..]), slow)))
+}
+
+fn check_badges_are_apart(seen: Reading) {
+  for at, badge in seen.badges {
+    for other in seen.badges[..at] {
+      (across, down) = (badge.area.left - other.area.left, badge.area.top - other.area.top)
+      diameter = badge.area.right - badge.area.left
+      expect across * across + down * down >= diameter * diameter
+    }
+  }
+}
+
+test "stretches that cross don't hide each other's numbers" {
+  check_badges_are_apart(crossing_stretches(2, 3))
+}
