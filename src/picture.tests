@@ -71,6 +71,7 @@ test "each stretch's sentence has its course and locations, and its badge is on 
   known = recipe.incident().survey()
   expected = journeys.of(recipe.incident())
   seen = Reading(svg(known))
+  check_badges(known, seen)
   stops = seen.follow(expected)
   slow_sites = Set.of(expected.filter(one => one.health == "slow").map(one => one.site))
   stretches = listed_stretches(known)
@@ -81,12 +82,23 @@ test "each stretch's sentence has its course and locations, and its badge is on 
     (course, users) = seen.stretches[at].cut_text(", used by ")
     expect users == "{sites.size} of {slow_sites.size} slow locations: {sites.join(", ")}"
     check_course(course.strip_prefix("{at + 1} ") else panic("it's misnumbered"), links, stops)
+  }
+}
 
+// Each stretch's number is just above its first link, and clear of the other numbers and the cards.
+fn check_badges(known: Survey, seen: Reading) {
+  for at, links in listed_stretches(known) {
     mark = seen.badges[at]
     just_below = Area { ..mark.area, bottom: mark.area.bottom + 8 }
     strokes = seen.traces.flat_map(trace => trace.strokes).filter(stroke => stroke.link == links[0])
     expect mark.text == "{at + 1}"
-    expect strokes.any(stroke => stroke.pieces.any(piece => piece.overlaps(just_below)))
+    expect strokes.any(stroke => stroke.passes(just_below))
+    expect not seen.cards.any(card => card.area.overlaps(mark.area))
+    for other in seen.badges[..at] {
+      (across, down) = (mark.area.left - other.area.left, mark.area.top - other.area.top)
+      diameter = mark.area.right - mark.area.left
+      expect across * across + down * down >= diameter * diameter
+    }
   }
 }
 
@@ -135,26 +147,16 @@ test "each parallel is listed by its ends, and just those cards are tagged" (rec
 }
 
 // Two slow locations take each link from one of some routers to one of the next.
-fn crossing_stretches(left_count: Int, right_count: Int) -> Reading {
+fn crossing_stretches(left_count: Int, right_count: Int) -> Survey {
   var sketches = List<Text>()
   for from in "efghij".bytes[..left_count] {
     for to in "klmnop".bytes[..right_count] { sketches.grow_by(2, "{Char(from)} {Char(to)} z") }
   }
 
-  slow = List.filled_by(sketches.size, at => at)
-  Reading(svg(sketch_survey(sketches.map(sketch => sketch[..]), slow)))
-}
-
-fn check_badges_are_apart(seen: Reading) {
-  for at, badge in seen.badges {
-    for other in seen.badges[..at] {
-      (across, down) = (badge.area.left - other.area.left, badge.area.top - other.area.top)
-      diameter = badge.area.right - badge.area.left
-      expect across * across + down * down >= diameter * diameter
-    }
-  }
+  sketch_survey(sketches.map(sketch => sketch[..]), slow: List.filled_by(sketches.size, at => at))
 }
 
 test "stretches that cross don't hide each other's numbers" {
-  check_badges_are_apart(crossing_stretches(2, 3))
+  known = crossing_stretches(each(1..7), each(1..7))
+  check_badges(known, Reading(svg(known)))
 }

@@ -27,7 +27,14 @@ pub data SeenCard { kind: Text, title: Text, detail: Text, area: Area, labels: L
 pub type SeenLink = (Int, Int)
 
 // A stroke that crosses a card has that card at both of its ends.
-pub data SeenStroke { class: Text, start: Spot, end: Spot, link: SeenLink, pieces: List<Area> }
+pub data SeenStroke {
+  class: Text,
+  path_data: Text,
+  start: Spot,
+  end: Spot,
+  link: SeenLink,
+  pieces: List<Area>,
+}
 
 pub data SeenTrace { tooltip: Text, color: Text, strokes: List<SeenStroke> }
 
@@ -89,6 +96,31 @@ pub fn Reading.new(svg: Str) -> Reading {
       .map(path => ribbon_ends(path, cards)),
     cards,
   }
+}
+
+// Whether the line itself goes through the area. Its pieces only follow a curve's control points.
+pub fn SeenStroke.passes(self, area: Area) -> Bool {
+  course = spots(@path_data)
+  words = @path_data.words().list()
+  for at in 1..words.size {
+    if words[at].starts_with("L") and spanned(course[at - 1], course[at]).overlaps(area) {
+      return true
+    }
+
+    if not words[at].starts_with("C") { continue }
+    for percent in 0..=100 {
+      if area.has(on_curve(course[at - 1..at + 3], percent)) { return true }
+    }
+  }
+
+  false
+}
+
+// De Casteljau's construction.
+fn on_curve(controls: [Spot], percent: Int) -> Spot {
+  if controls is [only] { return only }
+  (from, to) = (on_curve(controls[..controls.size - 1], percent), on_curve(controls[1..], percent))
+  Spot { x: from.x + (to.x - from.x) * percent / 100, y: from.y + (to.y - from.y) * percent / 100 }
 }
 
 pub fn SeenTrace.links(self) -> List<SeenLink> {
@@ -216,6 +248,7 @@ fn strokes_of(path: Str, cards: [SeenCard]) -> List<SeenStroke> {
     (start, end) = (course[0], course[course.size - 1])
     SeenStroke {
       class: path.cut('"').0,
+      path_data,
       pieces: List.filled_by(course.size - 1, at => spanned(course[at], course[at + 1])),
       start,
       end,
