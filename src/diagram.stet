@@ -121,6 +121,17 @@ fn line(course: [Level]) -> Text {
   data
 }
 
+// A point on the curve that `line` draws from one level to the next.
+pub fn along_curve(from: Level, to: Level, percent: Int) -> (Int, Int) {
+  (done, rest) = (percent, 100 - percent)
+  across = done.pow(3) + 150 * done * rest
+  down = done.pow(3) + 3 * done * done * rest
+  (
+    from.right + ((to.left - from.right) * across).floor_div(1_000_000),
+    from.y + ((to.y - from.y) * down).floor_div(1_000_000),
+  )
+}
+
 // Path data for the area within `half` above and below a course.
 fn ribbon(course: [Level], half: Int) -> Text {
   upper = course.map(level => Level { ..level, y: level.y - half })

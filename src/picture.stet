@@ -12,6 +12,10 @@ const margin = 28
 const min_width = 860
 const line_height = 20
 const min_list_rows = 5
+const badge_radius = 10
+
+// How far along a curve a badge may be, best first. Nearer the ends, it could touch a card.
+const badge_percents = [50, 45, 55, 40, 60, 35, 65, 30, 70, 25, 75, 20, 80]
 
 // A page that's filled from the top down. `y` is how much of it has been used.
 type Page { width: Int, y: Int = 0, parts: List<Html> = [] }
@@ -129,20 +133,33 @@ fn Page.add_findings(edit self, known: Survey) {
 }
 
 fn badge(number: Int, x: Int, y: Int) -> Html {
-  "<g class=\"badge\"><circle cx=\"{x}\" cy=\"{y}\" r=\"10\"/><text x=\"{x}\" y=\"{y + 4}\">{number}</text></g>\n"
+  "<g class=\"badge\"><circle cx=\"{x}\" cy=\"{y}\" r=\"{badge_radius}\"/><text x=\"{x}\" y=\"{y + 4}\">{number}</text></g>\n"
 }
 
-// Each stretch's number sits on its first link's highlight, just above the strands.
+// Each stretch's number sits on its first link's highlight, just above the strands. Links cross at
+// their middles, so a number slides along its curve until it's as clear of the others as it can be.
 fn stretch_badges(known: Survey, drawn: Layout) -> List<Html> {
-  var badges = List<Html>()
-  for at, stretch in known.suspects.stretches {
+  var spots = List<(Int, Int)>()
+  for stretch in known.suspects.stretches {
     link = stretch.links[0]
     [from, to, ..] = drawn.courses[link] else panic("a course has two ends")
     lift = known.network.links[link].routes.size * layout.strand_pitch / 2 + 12
-    badges.push(badge(at + 1, (from.right + to.left) / 2, (from.y + to.y) / 2 - lift))
+    choices = badge_percents.map(percent => {
+      (x, y) = diagram.along_curve(from, to, percent)
+      (x, y - lift)
+    })
+
+    spots.push(choices.min_by(choice => crowding(choice, spots)) else panic("there are choices"))
   }
 
-  badges
+  List.filled_by(spots.size, at => badge(at + 1, spots[at].0, spots[at].1))
+}
+
+// This is 0 if a badge at the spot would overlap no other, and grows as it covers more of one.
+fn crowding(spot: (Int, Int), others: [(Int, Int)]) -> Int {
+  others.sum(
+    ((x, y)) => max((2 * badge_radius).pow(2) - (x - spot.0).pow(2) - (y - spot.1).pow(2), 0)
+  )
 }
 
 // A label on the top edge of each card where parallel paths split or rejoin.
