@@ -106,3 +106,8 @@ test "a file's runs are read as each would be alone, whichever tools made them" 
   site = Site { name: "edge", runs, is_named_slow: false }
   expect parse(site.file()) == runs.flat_map(run => parse(Site { ..site, runs: [run] }.file()))
 }
+
+test "a note that begins with an address isn't a further router of mtr's" {
+  text = "HOST: edge Loss% Best\n1.|-- 192.0.2.1 0.0% 1.0\n192.0.2.9 was down at the time"
+  expect parse(text) fails BadTrace { line_number: 3, problem: :unknown_line }
+}
