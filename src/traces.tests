@@ -111,3 +111,13 @@ test "a note that begins with an address isn't a further router of mtr's" {
   text = "HOST: edge Loss% Best\n1.|-- 192.0.2.1 0.0% 1.0\n192.0.2.9 was down at the time"
   expect parse(text) fails BadTrace { line_number: 3, problem: :unknown_line }
 }
+
+test "no line of hops may have words left over" (seed: u32) {
+  lines = Incident(seed).sites[0].file().lines().map(line => "{line}")
+  for at, line in lines {
+    // Generated files indent their hops, and not their headings.
+    if not line.starts_with(" ") { continue }
+    damaged = lines[..at].join("\n") + "\n{line} was down"
+    expect parse(damaged) fails BadTrace { .. }
+  }
+}
