@@ -129,15 +129,16 @@ fn Trace.add_traceroute_line(edit self, words: [Str]) {
 // Reads a row such as `3.|-- 192.0.2.1 0.0% 10 1.2 1.3 1.1 1.9 0.2`, or a further router below it.
 fn Trace.add_mtr_line(edit self, words: [Str], columns: [Text]) {
   some(number) = words[0].trim_suffix("|--").strip_suffix(".")?.parse_digits(10) else {
-    (reply, _) = parse_responder(without_mtr_margin(words)) else fail Problem.unknown_line
-    if @hops.is_empty() { fail Problem.unknown_line }
+    further = without_mtr_margin(words)
+    (reply, word_count) = parse_responder(further) else fail Problem.unknown_line
+    if @hops.is_empty() or word_count < further.size { fail Problem.unknown_line }
     @add_reply(reply)
     return
   }
 
   @start_hop(number)
   row = without_mtr_margin(words[1..])
-  if row is ["???", ..] { return }
+  if row is ["???", ..] and row[1..].size <= columns.size { return }
   (reply, word_count) = parse_responder(row) else fail Problem.bad_mtr_row
   cells = row[word_count..]
   if cells.size != columns.size { fail Problem.bad_mtr_row }
