@@ -107,3 +107,9 @@ test "the narrowest row wins, however the rows are nested or ordered" (samples: 
     if alias is some(row) { expect directory.router_owner(row.network()) == owner }
   }
 }
+
+test "a zone in the table is ignored, as it is in a trace" {
+  directory = parse("address,router,owner\nfe80::1%eth0,gateway,\nfe80::%eth0/64,,Us")
+  expect directory.router_name(ip("fe80::1")) == "gateway"
+  expect directory.address_owner(ip("fe80::2")) == "Us"
+}
