@@ -122,7 +122,9 @@ fn cell(reader: csv.Reader, column: Str) -> Text? {
 
 // An IPv4 network that's written in its mapped form, as ::ffff:10.0.0.0/104 is, is read as IPv4.
 fn parse_network(text: Str) -> Net? {
-  network = try addr.parse_net(text)
+  (start, length) = text.cut('/')
+  (address, _zone) = try addr.parse_with_zone(start)
+  network = try addr.parse_net(if length is some(bits) { "{address}/{bits}" } else { "{address}" })
   first = network.first.unmapped()
   if first == network.first { network } else { Net.new(first, network.prefix_length - 96) }
 }
