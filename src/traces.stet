@@ -39,7 +39,7 @@ pub table Problem | message: Str {
   bad_heading     | "the heading has no destination address in parentheses"
   bad_hop_number  | "hop numbers must rise, and be from 1 to 255"
   bad_probe       | "expected an IP address, a time in ms or *"
-  bad_mtr_row     | "expected an IP address and mtr's columns (run mtr with -n, or with -b -w)"
+  bad_mtr_row     | "expected an IP address and mtr's columns (run mtr with -w, and -n or -b)"
 }
 
 pub data BadTrace { line_number: Int, problem: Problem }
