@@ -5,6 +5,10 @@
 - **Which links did a trace use when several routers answered one hop?** A trace doesn't record that. It's drawn through all of them, and joined to every router of the next hop. If that hop has several too, some of those links may not exist, so they're drawn thinner. They still count as used.
 - **Is a gap a link?** For highlighting it is. A gap that only slow traces cross is highlighted, even if a healthy trace joins the same two routers some other way.
 - **Are paths parallel if they pass two cards of one router?** They're listed as parallel, since the list describes the picture. So where a router is drawn twice, two listed paths may pass the very same routers.
+- **Should the user be able to name the destination?** mtr and BSD traces don't, so it's guessed from the last hop. One that was cut short at a router looks as if it arrived, and may count as healthy and clear links. If several routers answered its last hop, all count as destinations, and the quickest gives the time. Two that were cut short at the same private address are drawn ending at one router. An option such as `--destination` would settle all three.
+- **Is a private address in the middle of a route one router?** It's one for each location unless the table lists it. So a carrier's private hop is drawn as parallel paths, a healthy trace doesn't clear its links, and slow ones don't share them. It could instead be merged wherever it follows the same public router.
+- **Is a trace that didn't arrive healthy?** With only `--slow`, it is unless it's named. So a location that's cut off, and that the user forgot to name, clears the links that it passed. It could be unmeasured instead.
+- **Should an unknown column in the table be refused?** It's ignored, to allow remarks. So a heading such as `address,routers,owner` loses every alias without warning.
 
 ## Rules that must always hold
 1. I can follow every trace from its location, left to right, through all of its hops in their recorded order.
@@ -19,6 +23,7 @@
 - An IPv4-mapped address or network is read as IPv4, and a zone such as `%eth0` is ignored.
 - A router is drawn more than once, and says so, if a trace loops or traces pass routers in conflicting orders. Highlights treat its cards as one router.
 - A stretch isn't listed or numbered if all of its links are in the stretches above it, as when a trace loops. It's still deep yellow wherever it's drawn.
+- A stretch's number is at the middle of its first link's curve, or as near as it can be without covering another. In a very dense mesh, some may still overlap.
 - Branches of a split that have rejoined count as one from there on. If they meet at several cards, only one of the first is listed.
 - A heading begins a new trace in a file, and so does a traceroute line that goes back to hop 1.
 - A hop whose line is missing is silent. A hop at which any probe was answered isn't.

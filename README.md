@@ -6,7 +6,7 @@ Merges saved route traces from many locations into one SVG diagram, to show what
     out/pathmerge example/*.txt --networks example/networks.csv --slow warsaw,krakow,vienna,prague > incident.svg
 
 ## What it reads
-- **Traces.** Each file is one location, and is named after it. It holds one or more runs of Linux or BSD `traceroute`, or of `mtr --report` with `-n` or `-b -w`, so that it has addresses. IPv4 and IPv6 both work.
+- **Traces.** Each file is one location, and is named after it. It holds one or more runs of Linux or BSD `traceroute`, or of `mtr --report -w` with `-n` or `-b`, so that it has whole addresses. IPv4 and IPv6 both work.
 - **`--networks`** is optional CSV with the columns `address,router,owner`. An address may be a network such as `192.0.2.0/24`, and the narrowest row wins. Addresses with the same `router` are aliases, and are drawn as one. Either `router` or `owner` may be blank, and a blank owner is filled in from a wider row.
 - **`--slow`** names the slow locations, and **`--slow-over`** makes a trace slow if its quickest answer from the destination took more than that many milliseconds. You can use both.
 
@@ -23,7 +23,7 @@ Each trace is a line of its own, from its location on the left to the destinatio
 ## What's proved, and what isn't
 The proofs begin with the traces and the table as they were read, and end at the model that the picture is drawn from. They cover the runs that finish, and don't rule out a panic.
 - **Hops.** Every trace has a route, whose steps cover each of its hops once, in order, with just the routers that answered. Each silent stretch is one gap, with its true length and the routers at its ends, and one that never ends belongs to that trace alone.
-- **Routers.** Two different addresses are one router exactly when the table gives them the same router name. An address is the same router everywhere, unless it's private and unlisted. Then it's one router at each location, and one more in the traces whose destination it is. Looking an address up in the table, and telling whether it's private, are only tested.
+- **Routers.** Two different addresses are one router exactly when the table gives them the same router name. An address is the same router everywhere, unless it's private and unlisted. Then it's one router at each location, and one more in the traces whose destination it is. So a destination is the same router from every location. Looking an address up in the table, telling whether it's private, and guessing the destination of a trace that doesn't name it, are only tested.
 - **Merging.** Only equal places share a node, so gaps merge only when they have the same length and the same known ends. Equal places do share one, unless the links put one of them to the right of the other. That a gap's ends are equal in whatever order their routers answered is only tested.
 - **Links.** They join just the consecutive steps of each route, and carry just the routes that pass them. Two routers are linked directly only if they answered two hops in a row of some trace. A link is given the silent style exactly when one of its ends is a gap.
 - **Slow traces.** A trace is slow exactly when its location is named, or its quickest answer from the destination is over the limit. With a limit, one that has no time is never healthy. Picking out the destination's answers is only tested.
@@ -32,6 +32,6 @@ The proofs begin with the traces and the table as they were read, and end at the
 
 That the network has no cycle, and that every link runs from left to right, are checked on every run.
 
-The rest is only tested: reading the files and options, the lists of shared stretches and parallel paths, the layout and the SVG. Generated incidents mix all three formats, aliases, private and IPv6 addresses, loops, unmeasured traces and locations with several traces. Tests read each one's finished SVG by its shapes and words, and compare its lines, gaps, highlights, bands and stretches with a plain model. They also check that nothing hides a card, and check the parallel paths by a slow search. All of the traces were written or generated for the tests, and none is a real capture.
+The rest is only tested: reading the files and options, the lists of shared stretches and parallel paths, the layout and the SVG. Generated incidents mix all three formats, aliases, private and IPv6 addresses, loops, unmeasured traces and locations with several traces. Tests read each one's finished SVG by its shapes and words, and compare its lines, gaps, highlights, bands and stretches with a plain model. They also check that nothing hides a card or a stretch's number, and check the parallel paths by a slow search. All of the traces were written or generated for the tests, and none is a real capture.
 
 A script runs 500 locations. 3,000 take about two seconds, though the picture is then too tall to be of much use.
