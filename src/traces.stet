@@ -66,9 +66,7 @@ pub fn parse(text: Str) -> List<Trace> {
       continue
     }
 
-    // BSD prints its heading to standard error, so a saved trace may begin at its first hop.
-    is_restart = words[0] == "1" and traces.last() is some(last) and not last.hops.is_empty()
-    if traces.is_empty() or is_restart {
+    if begins_without_heading(words, traces) {
       traces.push(Trace {})
       format = :traceroute
     }
@@ -80,6 +78,12 @@ pub fn parse(text: Str) -> List<Trace> {
   if traces.is_empty() { fail BadTrace { line_number: 1, problem: :no_trace } }
   check_last_has_hops(traces, heading_line)
   traces
+}
+
+// BSD prints its heading to standard error, so a saved trace may begin at its first hop.
+fn begins_without_heading(words: [Str], earlier: [Trace]) -> Bool {
+  last = earlier.last() else return true
+  words[0] == "1" and not last.hops.is_empty()
 }
 
 fn check_last_has_hops(traces: [Trace], heading_line: Int) {
