@@ -2,6 +2,7 @@
 import random
 import server/scenarios { CommandResult, check_all_or_nothing, read_file, run_command, write_file }
 import ./incidents { Incident }
+import ./readings { Reading }
 
 const warsaw: [u8] = embed "../example/warsaw.txt"
 const prague: [u8] = embed "../example/prague.txt"
@@ -94,5 +95,41 @@ test "one file can't count as two locations" with scenarios {
   with_tool(() => {
     expect run_command("warsaw.txt madrid.txt ./warsaw.txt --slow-over 100")
       == refusal(2, "warsaw.txt and ./warsaw.txt are the same file")
+  })
+}
+
+// A trace with no heading, from its own first router through the link that adds 120 ms.
+fn slow_trace(first: Str) -> Text {
+  "1 {first} 1 ms\n2 198.51.100.1 10 ms\n3 198.51.100.9 130 ms\n4 203.0.113.80 140 ms\n"
+}
+
+// Returns the picture of the locations a, b and c.
+fn draw_three(a: Str, b: Str, c: Str, options: Str) -> Text {
+  write_file("a.txt", a)
+  write_file("b.txt", b)
+  write_file("c.txt", c)
+  expect run_command("a.txt b.txt c.txt {options} -o out.svg") == CommandResult {}
+  read_file("out.svg") else panic("it was saved")
+}
+
+// Beside the slow traces a and b, the trace c has to be unmeasured, and to clear nothing.
+fn check_clears_nothing(c: Str, options: Str) {
+  svg = draw_three(slow_trace("192.0.2.1"), slow_trace("192.0.2.2"), c, options)
+  expect svg.contains(">Routes from 3 locations to 203.0.113.80<")
+  expect svg.contains("2 slow, 1 unmeasured.")
+  expect Reading(svg).stretches
+    == ["1 198.51.100.1 → 198.51.100.9 → 203.0.113.80, used by 2 of 2 slow locations: a, b"]
+}
+
+test "with --destination, a trace that was cut short clears no link" with scenarios {
+  cut_short = "1 192.0.2.3 1 ms\n2 198.51.100.1 10 ms\n3 198.51.100.9 90 ms\n"
+  with_tool(() => check_clears_nothing(cut_short, "--slow-over 100 --destination 203.0.113.80"))
+}
+
+test "--destination takes only IP addresses" with scenarios {
+  wrong = each("origin.example", "203.0.113.0/24", "203.0.113.80:443", "203.0.113", "")
+  with_tool(() => {
+    expect run_command("warsaw.txt --destination 203.0.113.80,{wrong}")
+      == refusal(2, "--destination takes IP addresses, and \"{wrong}\" isn't one")
   })
 }
