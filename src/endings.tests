@@ -18,7 +18,12 @@ type Overrun = Int where 0 <= it <= 20
 
 // Each tool records the same hops, at a location of its own. Any answer is quick enough to be
 // healthy.
-fn survey_of(tools: [Tool], lead: [LeadHop], ending: [List<Host>]) -> Survey {
+fn survey_of(
+  tools: [Tool],
+  lead: [LeadHop],
+  ending: [List<Host>],
+  destinations: [Host] = [],
+) -> Survey {
   var hops = List<List<Host>>()
   for hop in lead {
     hops.push(if hop.host is some(host) { [host] } else { [] })
@@ -31,7 +36,7 @@ fn survey_of(tools: [Tool], lead: [LeadHop], ending: [List<Host>]) -> Survey {
     is_named_slow: false,
   })
 
-  Incident { sites, limit: 1000 }.survey()
+  Incident { sites, limit: 1000, destinations }.survey()
 }
 
 fn every_tool(destination: Host) -> List<Tool> { [:linux(destination), :bsd, :mtr] }
@@ -68,5 +73,18 @@ test "a trace that ends at its server is timed, and meets the others there" (lea
     known = survey_of(every_tool(server), lead, ending)
     expect known.healths.all(health => health == :healthy)
     expect routes.destinations(known.routes).size == 1
+  }
+}
+
+test "once the server is named, a trace that stops anywhere short of it is never timed" (
+  lead: Lead,
+) {
+  server = each(Host.z, Host.server, Host.private_server)
+  way: List<List<Host>> = [[:a], [:link_local], [:b, :six], [], [:listed_private], [server]]
+  for length in 1..=way.size {
+    known = survey_of(every_tool(server), lead, way[..length], destinations: [server])
+    has_arrived = length == way.size
+    expect known.healths.all(health => health == if has_arrived { :healthy } else { :unmeasured })
+    expect routes.destinations(known.routes).size == if has_arrived { 1 } else { 0 }
   }
 }

@@ -53,8 +53,8 @@ pub data Run { tool: Tool, hops: List<List<Host>> }
 
 pub data Site { name: Text, runs: List<Run>, is_named_slow: Bool }
 
-// `limit` is the value of --slow-over.
-pub data Incident { sites: List<Site>, limit: Int? = none }
+// `limit` is the value of --slow-over, and `destinations` that of --destination.
+pub data Incident { sites: List<Site>, limit: Int? = none, destinations: List<Host> = [] }
 
 // A test's generated input. Samples have fewer routers, so they loop and conflict far more.
 pub type Recipe = seeded(u32) | sampled(Samples)
@@ -95,7 +95,13 @@ pub fn Incident.new(seed: u32) -> Incident {
     sites.push(Site { name: "site{number}", runs, is_named_slow: rng.below(5) < 3 })
   }
 
-  Incident { sites, limit: if rng.below(2) == 0 { none } else { rng.below(8) } }
+  limit: Int? = if rng.below(2) == 0 { none } else { rng.below(8) }
+  destinations = List.filled_by(
+    pick([0, 0, 0, 1, 2, 3], edit rng),
+    _ => pick([destination, destination, pick(Host.all, edit rng)], edit rng),
+  )
+
+  Incident { sites, limit, destinations }
 }
 
 fn pick<T: Copy>(choices: [T], edit rng: random.Rng) -> T { choices[rng.below(choices.size)] }

@@ -21,9 +21,7 @@ pub data Journey {
 }
 
 pub fn of(incident: Incident) -> List<Journey> {
-  incident.sites.flat_map(
-    site => List.filled_by(site.runs.size, at => journey(site, at, incident.limit))
-  )
+  incident.sites.flat_map(site => List.filled_by(site.runs.size, at => journey(site, at, incident)))
 }
 
 // The slow locations that go straight from one stop to the other, unless a healthy trace does too.
@@ -40,35 +38,36 @@ pub fn accusers(all: [Journey], from: Stop, to: Stop) -> List<Text> {
   sites.keys().sorted()
 }
 
-fn journey(site: Site, at: Int, limit: Int?) -> Journey {
+fn journey(site: Site, at: Int, incident: Incident) -> Journey {
   run = site.runs[at]
+  ends = targets(run, incident.destinations)
   name = if site.runs.size == 1 { site.name } else { "{site.name} #{at + 1}" }
   var hops: List<List<Stop>> = [[Stop { title: site.name }]]
   for hosts in run.hops {
-    stops = Set.of(hosts.map(host => router(host, site, run))).keys()
+    stops = Set.of(hosts.map(host => router(host, site, ends))).keys()
     hops.push(stops.sorted_by(stop => stop.title[..]))
   }
 
-  wanted = Set.of(targets(run).map(host => router(host, site, run))).keys()
-  has_arrived = hops.any(stops => stops.any(stop => wanted.has(stop)))
+  wanted = Set.of(ends.map(host => router(host, site, ends))).keys()
 
   // mtr only times the first router of a hop.
   timed = run.hops.map(hosts => if run.tool is :mtr { copy hosts.first_items(1) } else { hosts })
   time = timed
-    .find_where(hosts => hosts.any(host => wanted.has(router(host, site, run))))
+    .find_where(hosts => hosts.any(host => wanted.has(router(host, site, ends))))
     .map(index => index + 1)
   Journey {
     name,
     site: site.name,
-    health: health(site.is_named_slow, limit, time),
+    health: health(site.is_named_slow, incident.limit, time),
     steps: with_gaps(hops, name),
-    destinations: if has_arrived { wanted } else { [] },
+    destinations: wanted.filter(stop => hops.any(stops => stops.has(stop))),
   }
 }
 
-// Where the run was headed, as far as its record says.
-fn targets(run: Run) -> List<Host> {
+// Where the run was headed, as far as its record or the user says.
+fn targets(run: Run, given: [Host]) -> List<Host> {
   if run.tool is :linux(host) { return [host] }
+  if not given.is_empty() { return given }
   answered = run.hops.filter(hosts => not hosts.is_empty())
   last = run.hops[run.hops.size - 1]
   is_loop = last.any(host => {
@@ -88,8 +87,8 @@ fn usual(host: Host) -> Host {
   }
 }
 
-fn router(host: Host, site: Site, run: Run) -> Stop {
-  is_local = host.is_private and not targets(run).has(host)
+fn router(host: Host, site: Site, ends: [Host]) -> Stop {
+  is_local = host.is_private and not ends.has(host)
   Stop { title: host.title, context: if is_local { site.name } else { "" }, owner: host.owner }
 }
 

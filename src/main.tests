@@ -36,13 +36,18 @@ test "prints or saves the same picture, whatever the order of the files" with sc
   })
 }
 
-test "the command draws what the other tests look at, from files in any order" (seed: u32)
-    with scenarios {
+test "the command draws what the other tests look at, from files and destinations in any order" (
+  seed: u32,
+) with scenarios {
   incident = Incident(seed)
   var arguments = incident.sites.map(site => "{site.name}.txt"), rng = random.new(seed)
   rng.shuffle(edit arguments)
   for name in incident.slow_names() { arguments.push("--slow {name}") }
   if incident.limit is some(limit) { arguments.push("--slow-over {limit}") }
+
+  var addresses = incident.destinations.map(host => host.address)
+  rng.shuffle(edit addresses)
+  for some_of in addresses.chunks(2) { arguments.push("--destination {some_of.join(",")}") }
 
   with_tool(() => {
     write_file("nets.csv", incidents.networks)
