@@ -5,7 +5,6 @@
 - **Which links did a trace use when several routers answered one hop?** A trace doesn't record that. It's drawn through all of them, and joined to every router of the next hop. If that hop has several too, some of those links may not exist, so they're drawn thinner. They still count as used.
 - **Is a gap a link?** For highlighting it is. A gap that only slow traces cross is highlighted, even if a healthy trace joins the same two routers some other way.
 - **Are paths parallel if they pass two cards of one router?** They're listed as parallel, since the list describes the picture. So where a router is drawn twice, two listed paths may pass the very same routers.
-- **Should the user be able to name the destination?** mtr and BSD traces don't, so it's guessed from the last hop. One that was cut short at a router looks as if it arrived, and may count as healthy and clear links. If several routers answered its last hop, all count as destinations, and the quickest gives the time. Two that were cut short at the same private address are drawn ending at one router. An option such as `--destination` would settle all three.
 - **Is a private address in the middle of a route one router?** It's one for each location unless the table lists it. So a carrier's private hop is drawn as parallel paths, a healthy trace doesn't clear its links, and slow ones don't share them. It could instead be merged wherever it follows the same public router.
 - **Is a trace that didn't arrive healthy?** With only `--slow`, it is unless it's named. So a location that's cut off, and that the user forgot to name, clears the links that it passed. It could be unmeasured instead.
 - **Should an unknown column in the table be refused?** It's ignored, to allow remarks. So a heading such as `address,routers,owner` loses every alias without warning.
@@ -17,10 +16,11 @@
 4. A gap is never drawn as a direct link, and it shows how many hops were silent.
 5. A link is highlighted exactly when a slow trace uses it and no healthy one does.
 6. A router is drawn in its owner's band and in no other, and nothing hides it.
+7. The picture doesn't depend on the order in which files or destinations are named.
 
 ## Other rules
 - A private address, such as 10.0.0.1, is a different router at each location, unless it's the trace's destination, or the table names its router or has a row for it within its private range. Such a local router has no owner, even under a row for 0.0.0.0/0.
-- An IPv4-mapped address or network is read as IPv4, and a zone such as `%eth0` is ignored.
+- An IPv4-mapped address or network is read as IPv4, and a zone such as `%eth0` is ignored. That goes for traces, the table and `--destination`.
 - A router is drawn more than once, and says so, if a trace loops or traces pass routers in conflicting orders. Highlights treat its cards as one router.
 - A stretch isn't listed or numbered if all of its links are in the stretches above it, as when a trace loops. It's still deep yellow wherever it's drawn.
 - A stretch's number is at the middle of its first link's curve, or as near as it can be without covering another. In a very dense mesh, some may still overlap.
@@ -28,11 +28,10 @@
 - A heading begins a new trace in a file, and so does a traceroute line that goes back to hop 1.
 - A hop whose line is missing is silent. A hop at which any probe was answered isn't.
 - Silence at the end of a trace merges with nothing, and isn't joined to the destination.
-- mtr and a traceroute saved without its heading don't name their destination. It's taken to be the last hop, unless that's silent, reported an error such as `!H`, or is in a loop: its address answered earlier, and then only others did. So such a trace that was cut short looks as if it arrived.
+- mtr and a traceroute saved without its heading don't name their destination. Without `--destination`, it's taken to be every router of the last hop, unless that's silent, reported an error such as `!H`, or is in a loop: its address answered earlier, and then only others did.
 - With `--slow-over`, a trace with no time from its destination is *unmeasured*, unless `--slow` names it. It's gray, and neither accuses a link nor clears one. Without that option, every trace that isn't named is healthy, even if it didn't arrive, since many servers ignore probes.
 - A name in `--slow` that isn't a location is refused. So is an `--out` that's one of the inputs, and a file of traces that's given twice, by any path or link.
 - A location's name is its file's, without the folder or the extension. Files that would share a name go by their paths as given.
 - A router's owner is the one on a row that names the router, or else that of the range of its first alias that has one. A table that contradicts itself is refused.
 - A router with no owner is in no band. A gap is in a band only if both of its ends have that owner. An owner may have several bands, as when a route leaves its network and comes back.
 - Blank lines, `#` comments, `$` prompts and traceroute's warnings are skipped. Any other line that isn't understood is an error.
-- The picture doesn't depend on the order in which the files are named.

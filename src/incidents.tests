@@ -134,7 +134,10 @@ fn varied(trunk: [List<Host>], edit rng: random.Rng) -> List<List<Host>> {
 }
 
 pub fn Incident.survey(self) -> Survey {
-  locations = @sites.map(site => Location { name: site.name, traces: traces.parse(site.file()) })
+  given =
+    @destinations.map(host => traces.parse_address(host.address) else panic("that's an address"))
+  locations =
+    @sites.map(site => Location { name: site.name, traces: traces.parse(site.file(), given) })
   Survey(locations, directory.parse(networks), Criteria {
     slow_locations: @slow_names(),
     limit: @limit.map(limit => traces.parse_time("{limit}") else panic("that's a time")),

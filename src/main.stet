@@ -1,4 +1,5 @@
 // The command: reads the traces and the table, and prints or saves the picture.
+import addr { Addr }
 import cli
 import io
 import system
@@ -12,10 +13,11 @@ import ./traces { Milliseconds }
 // mtr --report from one location, and is named after it, as in warsaw.txt.
 data Options {
   files: Files,
-  networks: cli.File?,  // a CSV table with the columns address, router and owner
-  slow: List<Text>,     // the slow locations, with commas between them
-  slow_over: Limit?,    // a trace is slow if its destination took longer than this to answer
-  out: cli.File?,       // save the picture here instead of printing it
+  networks: cli.File?,       // a CSV table with the columns address, router and owner
+  destinations: List<Text>,  // the servers' addresses, for traces whose headings don't name one
+  slow: List<Text>,          // the slow locations, with commas between them
+  slow_over: Limit?,         // a trace is slow if its destination took longer than this to answer
+  out: cli.File?,            // save the picture here instead of printing it
 }
 
 type Files = List<cli.File> where not it.is_empty()
@@ -24,6 +26,7 @@ type Limit = Milliseconds where it >= 0, "can't be negative"
 Options is cli.Cli {
   files as "FILE",
   networks as "-n --networks CSV",
+  destinations as "--destination ADDRESSES",
   slow as "-s --slow NAMES",
   slow_over as "--slow-over MS",
   out as "-o --out SVG"
@@ -51,8 +54,9 @@ fn main() -> u8 {
 }
 
 fn run(options: Options) {
+  destinations = parse_destinations(options.destinations)
   listed = if options.networks is some(file) { read_directory(file) } else { Directory() }
-  locations = read_locations(options.files)
+  locations = read_locations(options.files, destinations)
   criteria = Criteria {
     slow_locations: slow_names(options.slow, locations),
     limit: options.slow_over,
@@ -72,7 +76,7 @@ fn read_directory(file: cli.File) -> Directory {
   }
 }
 
-fn read_locations(files: [cli.File]) -> List<Location> {
+fn read_locations(files: [cli.File], destinations: [Addr]) -> List<Location> {
   var stems = Map<Text, Int>(), names = Set<Text>(), locations = List<Location>()
   for file in files { stems.increment(stem(file.text())) }
 
@@ -84,7 +88,7 @@ fn read_locations(files: [cli.File]) -> List<Location> {
     }
 
     text = read_text(file)
-    found = traces.parse(text) catch e {
+    found = traces.parse(text, destinations) catch e {
       fail Failure {
         trouble: :bad_content,
         message: "{file.text()}:{e.line_number}: {e.problem.message}",
@@ -118,9 +122,22 @@ fn stem(path: Str) -> Str {
   if before.is_empty() { name } else { before }
 }
 
+fn split_at_commas(arguments: [Text]) -> List<Text> {
+  arguments.flat_map(argument => argument.split(',').map(item => "{item}"))
+}
+
+fn parse_destinations(arguments: [Text]) -> List<Addr> {
+  split_at_commas(arguments).map(word => {
+    traces.parse_address(word) else fail Failure {
+      trouble: :bad_usage,
+      message: "--destination takes IP addresses, and \"{word}\" isn't one",
+    }
+  })
+}
+
 // A mistyped name is refused, since its location would count as healthy and clear the guilty links.
 fn slow_names(arguments: [Text], locations: [Location]) -> List<Text> {
-  names = arguments.flat_map(argument => argument.split(',').map(name => "{name}"))
+  names = split_at_commas(arguments)
   if names.first_where(name => not locations.any(location => location.name == name))
       is some(unknown) {
     known = locations.map(location => location.name[..]).join(", ")

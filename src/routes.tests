@@ -59,3 +59,11 @@ test "a private destination is one server, with a heading or without" {
   fra = route_from("fra", hops)
   expect ams.steps[1] != fra.steps[1] and ams.steps[2] == fra.steps[2]
 }
+
+test "a given destination counts by any alias, and doesn't replace the one in a heading" {
+  listed = directory.parse("address,router\n192.0.2.2/31,origin")
+  hops = "1 192.0.2.1 1 ms\n2 192.0.2.2 7 ms\n3 192.0.2.9 9 ms\n"
+  given = ["198.51.100.1", "192.0.2.3"].filter_map(traces.parse_address)
+  found = traces.parse("{hops}traceroute to x (192.0.2.9)\n{hops}", given)
+  expect found.map(trace => Route(0, "ams", trace, listed).time() else 0) == [7, 9]
+}

@@ -7,18 +7,20 @@ pub type Milliseconds = Decimal(3)
 pub data Reply { address: Addr, host: Text? = none, time: Milliseconds? = none }
 
 pub data Trace {
-  // This is none if the trace was saved without a heading that names it.
-  destination: Addr? = none,
+  // The destination in its heading, or else those that the user gave. It's empty if nobody says.
+  named_destinations: List<Addr> = [],
   // `hops[0]` has the replies to hop 1. A silent hop has none.
   hops: List<List<Reply>> = [],
   // Whether the last hop to answer reported an error, such as !H for an unreachable host.
   was_rejected: Bool = false,
 }
 
-// Where the trace was headed. If no heading says, it's whatever answered the last hop, unless the
+// Where the trace was headed. If nobody says, it's whatever answered the last hop, unless the
 // trace stopped there because of an error or a loop.
 pub fn Trace.destinations(self) -> List<Addr> {
-  if @destination is some(named) { return [named] }
+  claim if not @named_destinations.is_empty() { result == @named_destinations }
+
+  if not @named_destinations.is_empty() { return @named_destinations }
   last = (@hops.last() else return []).map(reply => reply.address)
   if @was_rejected or last.any(address => @has_passed_on(address)) { [] } else { last }
 }
@@ -51,13 +53,17 @@ type Format = traceroute | mtr(columns: List<Text>)
 const max_hop_number = 255
 
 // Returns every trace in a file. Each heading begins a new one, and so does going back to hop 1.
-pub fn parse(text: Str) -> List<Trace> {
+// A trace that doesn't name its own destination is given `destinations`.
+pub fn parse(text: Str, destinations: [Addr] = []) -> List<Trace> {
   var traces = List<Trace>(), heading_line = 1, format = Format.traceroute
   for index, line in text.trim_prefix("\u{feff}").lines() {
     words = line.words().list()
     if is_remark(words) { continue }
     line_number = index + 1
-    heading = parse_heading(words) catch problem { fail BadTrace { line_number, problem } }
+    heading = parse_heading(words, destinations) catch problem {
+      fail BadTrace { line_number, problem }
+    }
+
     if heading is some((started, its_format)) {
       check_last_has_hops(traces, heading_line)
       traces.push(started)
@@ -67,7 +73,7 @@ pub fn parse(text: Str) -> List<Trace> {
     }
 
     if begins_without_heading(words, traces) {
-      traces.push(Trace {})
+      traces.push(Trace { named_destinations: destinations })
       format = :traceroute
     }
 
@@ -99,13 +105,14 @@ fn is_remark(words: [Str]) -> Bool {
 }
 
 // Returns an empty trace and its format if the line is a heading.
-fn parse_heading(words: [Str]) -> (Trace, Format)? {
+fn parse_heading(words: [Str], destinations: [Addr]) -> (Trace, Format)? {
   match words {
     ["traceroute" | "traceroute6", "to", _, address, ..] => {
       destination = bracketed_address(address.trim_suffix(",")) else fail Problem.bad_heading
-      (Trace { destination }, :traceroute)
+      (Trace { named_destinations: [destination] }, :traceroute)
     }
-    ["HOST:", _, ..] => (Trace {}, :mtr(words[2..].map(word => "{word}")))
+    ["HOST:", _, ..] =>
+      (Trace { named_destinations: destinations }, :mtr(words[2..].map(word => "{word}")))
     else => none
   }
 }
@@ -224,7 +231,7 @@ fn bracketed_address(word: Str) -> Addr? {
   parse_address(try (try word.strip_prefix("(")).strip_suffix(")"))
 }
 
-fn parse_address(word: Str) -> Addr? {
+pub fn parse_address(word: Str) -> Addr? {
   (address, _zone) = try addr.parse_with_zone(word)
   address.unmapped()
 }

@@ -22,7 +22,8 @@ test "reads Linux traceroute, keeping each router's quickest answer" {
        4  203.0.113.9  9.500 ms *  9.250 ms
       """
   )
-  expect traces.size == 1 and traces[0].destination == addr.parse("203.0.113.9")
+  expect traces.size == 1
+    and traces[0].named_destinations.map(address => "{address}") == ["203.0.113.9"]
   expect outline(traces[0]) == "10.0.0.1@0.300 * 192.0.2.1@5.000|192.0.2.2@6.000 203.0.113.9@9.250"
   expect traces[0].hops[0][0].host == "gw.example" and traces[0].hops[2][0].host is none
 }
@@ -30,7 +31,7 @@ test "reads Linux traceroute, keeping each router's quickest answer" {
 test "reads BSD traceroute, which has no heading and continues a hop on the next line" {
   traces = parse(" 1  2001:DB8:0::1  1.0 ms\r\n    b.example (2001:db8::2)  2.0 ms !\r\n")
   expect outline(traces[0]) == "2001:db8::1@1.000|2001:db8::2@2.000"
-  expect traces[0].destination is none and not traces[0].was_rejected
+  expect traces[0].named_destinations.is_empty() and not traces[0].was_rejected
 }
 
 test "a hop with no line is silent" {
