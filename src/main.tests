@@ -138,3 +138,26 @@ test "--destination takes only IP addresses" with scenarios {
       == refusal(2, "--destination takes IP addresses, and \"{wrong}\" isn't one")
   })
 }
+
+const origin_heading = "traceroute to origin.example (203.0.113.80), 30 hops max, 60 byte packets\n"
+
+// A trace that falls silent one hop short of its destination.
+fn cut_off_trace(first: Str) -> Text {
+  "{origin_heading}1 {first} 1 ms\n2 198.51.100.1 10 ms\n3 198.51.100.9 130 ms\n4 * * *\n5 * * *\n"
+}
+
+test "a location that's cut off clears no link, though --slow doesn't name it" with scenarios {
+  with_tool(() => check_clears_nothing(cut_off_trace("192.0.2.3"), "--slow a,b"))
+}
+
+test "if no trace arrived, one that --slow doesn't name is still healthy" with scenarios {
+  with_tool(() => {
+    svg = draw_three(
+      cut_off_trace("192.0.2.1"),
+      cut_off_trace("192.0.2.2"),
+      cut_off_trace("192.0.2.3"),
+      "--slow a,b",
+    )
+    expect svg.contains("2 slow, 1 healthy.") and Reading(svg).stretches.is_empty()
+  })
+}
