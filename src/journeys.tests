@@ -21,7 +21,18 @@ pub data Journey {
 }
 
 pub fn of(incident: Incident) -> List<Journey> {
-  incident.sites.flat_map(site => List.filled_by(site.runs.size, at => journey(site, at, incident)))
+  var all = incident.sites.flat_map(
+    site => List.filled_by(site.runs.size, at => journey(site, at, incident))
+  )
+
+  // Not arriving only counts against a trace if another shows that it can be done.
+  if all.any(one => not one.destinations.is_empty()) {
+    for edit one in all {
+      if one.health == "healthy" and one.destinations.is_empty() { one.health = "unmeasured" }
+    }
+  }
+
+  all
 }
 
 // The slow locations that go straight from one stop to the other, unless a healthy trace does too.

@@ -81,6 +81,13 @@ pub fn Survey.new(locations: [Location], listed: Directory, criteria: Criteria) 
     is_honest(link, result.network.places, locations, listed)
   }
 
+  // Only a healthy trace clears a link. Once any trace has arrived, every healthy one has.
+  claim if any route in result.routes { not route.arrivals.is_empty() } {
+    every at, route in result.routes {
+      if result.healths[at] == :healthy { not route.arrivals.is_empty() }
+    }
+  }
+
   all = routes_of(locations, listed)
   healths = all.map(route => criteria.judge(route))
   merged = network.merge(all)
