@@ -6,7 +6,6 @@
 - **Is a gap a link?** For highlighting it is. A gap that only slow traces cross is highlighted, even if a healthy trace joins the same two routers some other way.
 - **Are paths parallel if they pass two cards of one router?** They're listed as parallel, since the list describes the picture. So where a router is drawn twice, two listed paths may pass the very same routers.
 - **Is a private address in the middle of a route one router?** It's one for each location unless the table lists it. So a carrier's private hop is drawn as parallel paths, a healthy trace doesn't clear its links, and slow ones don't share them. It could instead be merged wherever it follows the same public router.
-- **Is a trace that didn't arrive healthy?** With only `--slow`, it is unless it's named. So a location that's cut off, and that the user forgot to name, clears the links that it passed. It could be unmeasured instead.
 - **Should an unknown column in the table be refused?** It's ignored, to allow remarks. So a heading such as `address,routers,owner` loses every alias without warning.
 
 ## Rules that must always hold
@@ -17,6 +16,7 @@
 5. A link is highlighted exactly when a slow trace uses it and no healthy one does.
 6. A router is drawn in its owner's band and in no other, and nothing hides it.
 7. The picture doesn't depend on the order in which files or destinations are named.
+8. Once any trace has arrived, one that didn't arrive never clears a link.
 
 ## Other rules
 - A private address, such as 10.0.0.1, is a different router at each location, unless it's the trace's destination, or the table names its router or has a row for it within its private range. Such a local router has no owner, even under a row for 0.0.0.0/0.
@@ -29,7 +29,7 @@
 - A hop whose line is missing is silent. A hop at which any probe was answered isn't.
 - Silence at the end of a trace merges with nothing, and isn't joined to the destination.
 - mtr and a traceroute saved without its heading don't name their destination. Without `--destination`, it's taken to be every router of the last hop, unless that's silent, reported an error such as `!H`, or is in a loop: its address answered earlier, and then only others did.
-- With `--slow-over`, a trace with no time from its destination is *unmeasured*, unless `--slow` names it. It's gray, and neither accuses a link nor clears one. Without that option, every trace that isn't named is healthy, even if it didn't arrive, since many servers ignore probes.
+- With `--slow-over`, a trace with no time from its destination is *unmeasured*, unless `--slow` names it. It's gray, and neither accuses a link nor clears one. Without that option, an unnamed trace that didn't arrive is unmeasured too, so long as some trace in the run arrived, at whichever destination. If none did, it's healthy, since the server probably ignores probes.
 - A name in `--slow` that isn't a location is refused. So is an `--out` that's one of the inputs, and a file of traces that's given twice, by any path or link.
 - A location's name is its file's, without the folder or the extension. Files that would share a name go by their paths as given.
 - A router's owner is the one on a row that names the router, or else that of the range of its first alias that has one. A table that contradicts itself is refused.

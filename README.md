@@ -9,7 +9,7 @@ Merges saved route traces from many locations into one SVG diagram, to show what
 - **Traces.** Each file is one location, and is named after it. It holds one or more runs of Linux or BSD `traceroute`, or of `mtr --report -w` with `-n` or `-b`, so that it has whole addresses. IPv4 and IPv6 both work.
 - **`--networks`** is optional CSV with the columns `address,router,owner`. An address may be a network such as `192.0.2.0/24`, and the narrowest row wins. Addresses with the same `router` are aliases, and are drawn as one. Either `router` or `owner` may be blank, and a blank owner is filled in from a wider row.
 - **`--destination`** gives the servers' IP addresses, with commas between them, and may be repeated. It's for mtr and BSD traces, and any others with no heading that names their destination. Such a trace has then arrived only if one of these addresses, or an alias of one, answered, and only those answers give its time. Without the option its destination is guessed from its last hop, so **a trace that was cut short looks as if it arrived**, and may count as healthy and clear the guilty links.
-- **`--slow`** names the slow locations, and **`--slow-over`** makes a trace slow if its quickest answer from the destination took more than that many milliseconds. You can use both.
+- **`--slow`** names the slow locations, and **`--slow-over`** makes a trace slow if its quickest answer from the destination took more than that many milliseconds. You can use both. A trace that didn't arrive, and isn't named, is *unmeasured* and clears no link. The exception is when there's no limit and no trace arrived at all: the server probably ignores probes, so it's healthy.
 
 It exits with 1 for a mistake in a file, 2 for a wrong option or a file that can't be read, and 3 if the picture can't be saved.
 
@@ -27,7 +27,7 @@ The proofs begin with the traces and the table as they were read, and end at the
 - **Routers.** Two different addresses are one router exactly when the table gives them the same router name. An address is the same router everywhere, unless it's private and unlisted. Then it's one router at each location, and one more in the traces whose destination it is. So a destination is the same router from every location. Looking an address up in the table, telling whether it's private, and guessing the destination of a trace that doesn't name it, are only tested.
 - **Merging.** Only equal places share a node, so gaps merge only when they have the same length and the same known ends. Equal places do share one, unless the links put one of them to the right of the other. That a gap's ends are equal in whatever order their routers answered is only tested.
 - **Links.** They join just the consecutive steps of each route, and carry just the routes that pass them. Two routers are linked directly only if they answered two hops in a row of some trace. A link is given the silent style exactly when one of its ends is a gap.
-- **Slow traces.** A trace is slow exactly when its location is named, or its quickest answer from the destination is over the limit. With a limit, one that has no time is never healthy. Picking out the destination's answers is only tested.
+- **Slow traces.** A trace is slow exactly when its location is named, or its quickest answer from the destination is over the limit. With a limit, one that has no time is never healthy. Once any trace has arrived, one that didn't is never healthy, so it clears no link. All the others are healthy. Picking out the destination's answers is only tested.
 - **Highlights.** A link is marked exactly when a slow trace goes straight from one of its ends to the other and no healthy trace does. It's marked for deep yellow exactly when those slow traces come from several locations.
 - **Bands.** A router is assigned to a band of the owner that's looked up for it, or to none if it has none. A gap is only assigned to a band whose owner has all of its ends. Where bands and cards are drawn is only tested.
 

@@ -74,7 +74,7 @@ spec fn is_honest(link: Link, places: [Place], locations: [Location], listed: Di
 
 pub fn Survey.new(locations: [Location], listed: Directory, criteria: Criteria) -> Survey {
   claim are_routes_of(result.routes, locations, listed)
-  claim result.healths == result.routes.map(route => criteria.judge(route))
+  claim result.healths == criteria.judge_all(result.routes)
   claim result.network == network.merge(result.routes)
   claim result.suspects == suspects.find(result.network, result.routes, result.healths)
   claim every link in result.network.links {
@@ -89,7 +89,7 @@ pub fn Survey.new(locations: [Location], listed: Directory, criteria: Criteria) 
   }
 
   all = routes_of(locations, listed)
-  healths = all.map(route => criteria.judge(route))
+  healths = criteria.judge_all(all)
   merged = network.merge(all)
   prove every link in merged.links { is_honest(link, merged.places, locations, listed) } by {
     link_is_honest(link, merged.places, all, locations, listed)

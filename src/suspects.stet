@@ -9,7 +9,16 @@ pub type Health = slow | healthy | unmeasured
 
 pub data Criteria { slow_locations: List<Text> = [], limit: Milliseconds? = none }
 
-pub fn Criteria.judge(self, route: Route) -> Health {
+// Returns the health of each route.
+pub fn Criteria.judge_all(self, all: [Route]) -> List<Health> {
+  spec is_reachable = any route in all { not route.arrivals.is_empty() }
+  claim result == all.map(route => @judge(route, is_reachable))
+
+  has_any_arrived = all.any(route => not route.arrivals.is_empty())
+  all.map(route => @judge(route, has_any_arrived))
+}
+
+fn Criteria.judge(self, route: Route, has_any_arrived: Bool) -> Health {
   // Nobody is accused without being named or timed, and under a limit only a quick answer clears.
   spec is_named = @slow_locations.has(route.location)
   spec is_timed = any arrival in route.arrivals { arrival.reply.time is not none }
@@ -17,10 +26,14 @@ pub fn Criteria.judge(self, route: Route) -> Health {
     arrival.reply.time is some(taken) and @limit is some(most) and taken <= most
   }
 
-  claim (result == :healthy) == (not is_named and is_quick)
+  spec is_cut_off = has_any_arrived and route.arrivals.is_empty()
+  claim (result == :healthy) == (not is_named and is_quick and not is_cut_off)
   claim (result == :slow) == (is_named or (is_timed and not is_quick))
 
   if @slow_locations.has(route.location) { return :slow }
+
+  // If no trace arrived, the server probably ignores probes, and that says nothing about this one.
+  if has_any_arrived and route.arrivals.is_empty() { return :unmeasured }
   limit = @limit else return :healthy
 
   // Routers put off answering when they're busy, so only the destination's time is trusted.

@@ -28,10 +28,9 @@ fn stretches(sketches: [Str], healths: [Health]) -> List<Text> {
 
 test "a trace is slow by name, or by its time at the destination" {
   all = sketch_routes(["a z", "a b z", "a b c *", "z"])
-  expect all.map(route => Criteria {}.judge(route)) == [:healthy, :healthy, :healthy, :healthy]
-  expect all.map(route => Criteria { slow_locations: ["2"] }.judge(route))
-    == [:healthy, :healthy, :slow, :healthy]
-  expect all.map(route => Criteria { slow_locations: ["3"], limit: 2 }.judge(route))
+  expect Criteria {}.judge_all(all) == [:healthy, :healthy, :unmeasured, :healthy]
+  expect Criteria { slow_locations: ["2"] }.judge_all(all) == [:healthy, :healthy, :slow, :healthy]
+  expect Criteria { slow_locations: ["3"], limit: 2 }.judge_all(all)
     == [:healthy, :slow, :unmeasured, :slow]
 }
 
