@@ -161,3 +161,34 @@ test "if no trace arrived, one that --slow doesn't name is still healthy" with s
     expect svg.contains("2 slow, 1 healthy.") and Reading(svg).stretches.is_empty()
   })
 }
+
+// A slow trace that passes a private address at its own end, and another in its carrier's network.
+fn carried_trace(first: Str) -> Text {
+  """
+    {origin_heading}1 10.0.0.1 0.4 ms
+    2 {first} 1 ms
+    3 198.51.100.1 10 ms
+    4 10.200.0.1 120 ms
+    5 198.51.100.9 130 ms
+    6 203.0.113.80 140 ms
+    """
+}
+
+test "a carrier's private hop doesn't hide a shared stretch" with scenarios {
+  healthy = """
+    {origin_heading}1 10.0.0.1 0.4 ms
+    2 192.0.2.3 1 ms
+    3 10.200.0.1 5 ms
+    4 198.51.100.9 30 ms
+    5 203.0.113.80 40 ms
+    """
+  with_tool(() => {
+    seen = Reading(
+      draw_three(carried_trace("192.0.2.1"), carried_trace("192.0.2.2"), healthy, "--slow-over 100")
+    )
+    expect seen.stretches
+      == ["1 198.51.100.1 → 10.200.0.1 → 198.51.100.9, used by 2 of 2 slow locations: a, b"]
+    expect seen.cards.count(card => card.title == "10.0.0.1") == 3
+    expect seen.cards.count(card => card.title == "10.200.0.1") == 2
+  })
+}
