@@ -57,11 +57,12 @@ pub data Site { name: Text, runs: List<Run>, is_named_slow: Bool }
 pub data Incident { sites: List<Site>, limit: Int? = none, destinations: List<Host> = [] }
 
 // A test's generated input. Samples have fewer routers, so they loop and conflict far more.
-pub type Recipe = seeded(u32) | sampled(Samples)
+pub type Recipe = seeded(u32) | sampled(Samples) | mostly_private(u32)
 
 pub fn Recipe.incident(self) -> Incident {
   match self {
     :seeded(seed) => Incident(seed)
+    :mostly_private(seed) => mostly_private(seed)
     :sampled(samples) => Incident {
       sites: List.filled_by(samples.size, at => Site {
         name: "{at}",
@@ -104,11 +105,38 @@ pub fn Incident.new(seed: u32) -> Incident {
   Incident { sites, limit, destinations }
 }
 
+// Short traces among a few routers, so that a private address often follows the same ones from
+// several locations, or nearly the same, and is sometimes a destination.
+pub fn mostly_private(seed: u32) -> Incident {
+  var rng = random.new(seed)
+  hosts: List<Host> = [
+    :gateway,
+    :gateway,
+    :link_local,
+    :private_server,
+    :a,
+    :core_six,
+    :core_private,
+    :listed_private,
+  ]
+  tools: List<Tool> = [:linux(:z), :linux(:private_server), :bsd]
+  sites = List.filled_by(3, number => Site {
+    name: "site{number}",
+    runs: List.filled_by(2, _ => Run {
+      tool: pick(tools, edit rng),
+      hops: List.filled_by(1 + rng.below(5), _ => random_hop(edit rng, hosts)),
+    }),
+    is_named_slow: number < 2,
+  })
+
+  Incident { sites, destinations: List.filled(rng.below(2), Host.private_server) }
+}
+
 fn pick<T: Copy>(choices: [T], edit rng: random.Rng) -> T { choices[rng.below(choices.size)] }
 
-fn random_hop(edit rng: random.Rng) -> List<Host> {
+fn random_hop(edit rng: random.Rng, hosts: [Host] = Host.all) -> List<Host> {
   host_count = pick([0, 1, 1, 1, 1, 1, 1, 2, 2, 3], edit rng)
-  List.filled_by(host_count, _ => pick(Host.all, edit rng))
+  List.filled_by(host_count, _ => pick(hosts, edit rng))
 }
 
 fn varied(trunk: [List<Host>], edit rng: random.Rng) -> List<List<Host>> {

@@ -54,17 +54,18 @@ fn journey(site: Site, at: Int, incident: Incident) -> Journey {
   ends = targets(run, incident.destinations)
   name = if site.runs.size == 1 { site.name } else { "{site.name} #{at + 1}" }
   var hops: List<List<Stop>> = [[Stop { title: site.name }]]
-  for hosts in run.hops {
-    stops = Set.of(hosts.map(host => router(host, site, ends))).keys()
+  for index, hosts in run.hops {
+    context = private_context(run.hops[..index], site)
+    stops = Set.of(hosts.map(host => router(host, context, ends))).keys()
     hops.push(stops.sorted_by(stop => stop.title[..]))
   }
 
-  wanted = Set.of(ends.map(host => router(host, site, ends))).keys()
+  wanted = Set.of(ends.map(host => router(host, "", ends))).keys()
 
   // mtr only times the first router of a hop.
   timed = run.hops.map(hosts => if run.tool is :mtr { copy hosts.first_items(1) } else { hosts })
   time = timed
-    .find_where(hosts => hosts.any(host => wanted.has(router(host, site, ends))))
+    .find_where(hosts => hosts.any(host => wanted.has(router(host, site.name, ends))))
     .map(index => index + 1)
   Journey {
     name,
@@ -98,9 +99,20 @@ fn usual(host: Host) -> Host {
   }
 }
 
-fn router(host: Host, site: Site, ends: [Host]) -> Stop {
+// What tells a private address apart from the same one elsewhere, given the hops before it.
+fn private_context(earlier: [List<Host>], site: Site) -> Text {
+  for hosts in reverse earlier {
+    if hosts.is_empty() { break }
+    titles = Set.of(hosts.filter(host => not host.is_private).map(host => "{host.title}"))
+    if not titles.is_empty() { return "after {titles.keys().sorted().join(" and ")}" }
+  }
+
+  site.name
+}
+
+fn router(host: Host, context: Str, ends: [Host]) -> Stop {
   is_local = host.is_private and not ends.has(host)
-  Stop { title: host.title, context: if is_local { site.name } else { "" }, owner: host.owner }
+  Stop { title: host.title, context: if is_local { context } else { "" }, owner: host.owner }
 }
 
 fn health(is_named_slow: Bool, limit: Int?, time: Int?) -> Text {

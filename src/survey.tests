@@ -4,7 +4,7 @@ import ./journeys { Stop }
 import ./routes { Place }
 
 test "routes have the model's steps and health, and equal places are its equal stops" (seed: u32) {
-  incident = Incident(seed)
+  incident = if each(false, true) { incidents.mostly_private(seed) } else { Incident(seed) }
   known = incident.survey()
   expected = journeys.of(incident)
   expect known.healths.map(health => "{health.name}") == expected.map(journey => journey.health)
