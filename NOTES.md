@@ -5,7 +5,6 @@
 - **Which links did a trace use when several routers answered one hop?** A trace doesn't record that. It's drawn through all of them, and joined to every router of the next hop. If that hop has several too, some of those links may not exist, so they're drawn thinner. They still count as used.
 - **Is a gap a link?** For highlighting it is. A gap that only slow traces cross is highlighted, even if a healthy trace joins the same two routers some other way.
 - **Are paths parallel if they pass two cards of one router?** They're listed as parallel, since the list describes the picture. So where a router is drawn twice, two listed paths may pass the very same routers.
-- **Is a private address in the middle of a route one router?** It's one for each location unless the table lists it. So a carrier's private hop is drawn as parallel paths, a healthy trace doesn't clear its links, and slow ones don't share them. It could instead be merged wherever it follows the same public router.
 - **Should an unknown column in the table be refused?** It's ignored, to allow remarks. So a heading such as `address,routers,owner` loses every alias without warning.
 
 ## Rules that must always hold
@@ -17,9 +16,11 @@
 6. A router is drawn in its owner's band and in no other, and nothing hides it.
 7. The picture doesn't depend on the order in which files or destinations are named.
 8. Once any trace has arrived, one that didn't arrive never clears a link.
+9. An unlisted private address on the way out of one location, before any public or listed router, is never merged with another location's, unless it's the destination.
 
 ## Other rules
-- A private address, such as 10.0.0.1, is a different router at each location, unless it's the trace's destination, or the table names its router or has a row for it within its private range. Such a local router has no owner, even under a row for 0.0.0.0/0.
+- A private address, such as 10.0.0.1, is *listed* if the table names its router or has a row for it within its private range. An unlisted one has no owner, even under a row for 0.0.0.0/0, unless it's the trace's destination.
+- An unlisted private address goes by the last hop before it that a public or listed router answered. Two are one router exactly when they have the same address, and that hop had the same public or listed routers, from whichever location. If there's no such hop, or a silent hop lies between, it's local to its location. A private destination is one router everywhere, but no later hop goes by it.
 - An IPv4-mapped address or network is read as IPv4, and a zone such as `%eth0` is ignored. That goes for traces, the table and `--destination`.
 - A router is drawn more than once, and says so, if a trace loops or traces pass routers in conflicting orders. Highlights treat its cards as one router.
 - A stretch isn't listed or numbered if all of its links are in the stretches above it, as when a trace loops. It's still deep yellow wherever it's drawn.

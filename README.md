@@ -21,11 +21,13 @@ Each trace is a line of its own, from its location on the left to the destinatio
 - **Split** and **rejoin** tags mark parallel paths, which are listed too.
 - A **thin line** joins two hops that were each answered by several routers, so that link may not exist.
 
+A private address that the table doesn't list, such as 10.200.0.1, may be a different router in every network. It's drawn as one router wherever it follows the same public or listed routers, with no silent hop between. Otherwise it belongs to its location alone, unless it's the destination. **That's a guess**, which a row in the table overrides: a listed address is one router everywhere.
+
 ## What's proved, and what isn't
 The proofs begin with the traces and the table as they were read, and end at the model that the picture is drawn from. They cover the runs that finish, and don't rule out a panic.
 - **Hops.** Every trace has a route, whose steps cover each of its hops once, in order, with just the routers that answered. Each silent stretch is one gap, with its true length and the routers at its ends, and one that never ends belongs to that trace alone.
-- **Routers.** Two different addresses are one router exactly when the table gives them the same router name. An address is the same router everywhere, unless it's private and unlisted. Then it's one router at each location, and one more in the traces whose destination it is. So a destination is the same router from every location. Looking an address up in the table, telling whether it's private, and guessing the destination of a trace that doesn't name it, are only tested.
-- **Merging.** Only equal places share a node, so gaps merge only when they have the same length and the same known ends. Equal places do share one, unless the links put one of them to the right of the other. That a gap's ends are equal in whatever order their routers answered is only tested.
+- **Routers.** Two different addresses are one router exactly when the table gives them the same router name. An address is the same router everywhere, unless it's private and unlisted. Then it goes by the public and listed routers of the last hop that had any, or by its location if there's none or a silent hop lies between, and two that go by different ones are never one router. It's one more router in the traces whose destination it is, so a destination is the same router from every location. Destinations apart, an unlisted private address before any public or listed router is never on another location's route. Looking an address up in the table, telling whether it's private, and guessing the destination of a trace that doesn't name it, are only tested.
+- **Merging.** Only equal places share a node, so gaps merge only when they have the same length and the same known ends. Equal places do share one, unless the links put one of them to the right of the other. That a gap's ends, and the routers that a private address goes by, are equal in whatever order they answered is only tested.
 - **Links.** They join just the consecutive steps of each route, and carry just the routes that pass them. Two routers are linked directly only if they answered two hops in a row of some trace. A link is given the silent style exactly when one of its ends is a gap.
 - **Slow traces.** A trace is slow exactly when its location is named, or its quickest answer from the destination is over the limit. With a limit, one that has no time is never healthy. Once any trace has arrived, one that didn't is never healthy, so it clears no link. All the others are healthy. Picking out the destination's answers is only tested.
 - **Highlights.** A link is marked exactly when a slow trace goes straight from one of its ends to the other and no healthy trace does. It's marked for deep yellow exactly when those slow traces come from several locations.

@@ -33,7 +33,7 @@ const reusable_ranges = [
 const reusable: List<Net> =
   reusable_ranges.map(range => addr.parse_net(range) else panic("that's a network"))
 
-// Whether the address may belong to a different router at each location. A private address does,
+// Whether the address may belong to a different router in each network. A private address may,
 // unless the table lists it. A wider row such as 0.0.0.0/0 says nothing about that.
 pub fn Directory.is_local(self, address: Addr) -> Bool {
   range = reusable.first_where(net => net.contains(address)) else return false

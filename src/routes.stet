@@ -8,7 +8,8 @@ pub type Point =
   | location(Text)
   | router(Text)  // one that the table names
   | address(Addr)
-  | local(location: Text, address: Addr)  // a private address, as seen from one location
+  // A private address that the table doesn't list. It goes by a location, or by earlier routers.
+  | local(origin: List<Point>, address: Addr)
 
 // Silent hops, with the points that answered just before and just after them.
 pub data Gap { before: List<Point>, length: Int, after: List<Point> }
@@ -43,15 +44,18 @@ pub spec fn crosses(steps: [Step], from: Place, to: Place) -> Bool {
 spec fn are_senders(
   points: [Point],
   replies: [Reply],
-  location: Str,
+  origin: [Point],
   trace: Trace,
   directory: Directory,
 ) -> Bool {
   (every reply in replies {
-    points.has(identify(reply.address, location, trace, directory))
+    points.has(identify(reply.address, origin, trace, directory))
   })
     and every point in points {
-      any reply in replies { point == identify(reply.address, location, trace, directory) }
+      any reply in replies {
+        identify(reply.address, origin, trace, directory) returns _
+          and point == identify(reply.address, origin, trace, directory)
+      }
     }
 }
 
@@ -74,13 +78,14 @@ pub fn Route.new(number: Int, location: Str, trace: Trace, directory: Directory)
   hops = points_by_hop(location, trace, directory)
   var sightings = List<Sighting>()
   for index, replies in trace.hops {
+    origin = origin_after(hops[..index + 1], directory)
     for reply in replies {
-      point = identify(reply.address, location, trace, directory)
+      point = identify(reply.address, origin, trace, directory)
       sightings.push(Sighting { hop: index + 1, point, reply })
     }
   }
 
-  ends = trace.destinations().map(address => identify(address, location, trace, directory))
+  ends = trace.destinations().map(address => identify_shared(address, directory))
   arrivals = sightings.filter(sighting => ends.has(sighting.point))
   Route { location, steps: measure_gaps(number, hops), sightings, arrivals }
 }
@@ -99,48 +104,108 @@ pub fn destinations(all: [Route]) -> Set<Place> {
 pub fn points_by_hop(location: Str, trace: Trace, directory: Directory) -> List<List<Point>> {
   claim result.size == trace.hops.size + 1 and result[0] == [Point.location(location)]
   claim every at, replies in trace.hops {
-    are_senders(result[at + 1], replies, location, trace, directory)
+    are_senders(
+      result[at + 1],
+      replies,
+      origin_after(result[..at + 1], directory),
+      trace,
+      directory,
+    )
   }
 
   var hops: List<List<Point>> = [[:location(location)]]
-  for replies in trace.hops { hops.push(senders(replies, location, trace, directory)) }
+  for replies in trace.hops {
+    hops.push(senders(replies, origin_after(hops, directory), trace, directory))
+  }
+
   hops
 }
 
-fn senders(replies: [Reply], location: Str, trace: Trace, directory: Directory) -> List<Point> {
-  claim are_senders(result, replies, location, trace, directory)
+// Whether a public or listed router answered this hop, and only others answered each later one.
+spec fn is_last_landmark(last: Int, hops: [List<Point>], directory: Directory) -> Bool {
+  0 <= last < hops.size
+    and (any point in hops[last] { is_public_or_listed(point, directory) })
+    and every later in last + 1..hops.size {
+      not hops[later].is_empty()
+        and every point in hops[later] { not is_public_or_listed(point, directory) }
+    }
+}
+
+// What a private address at the next hop goes by: the public and listed routers of the last hop
+// that had any, unless there has been silence since. Otherwise it's the location, which is hop 0.
+fn origin_after(hops: [List<Point>], directory: Directory) -> List<Point> {
+  require not hops.is_empty()
+  claim every last in 0..hops.size {
+    if is_last_landmark(last, hops, directory) {
+      every point: Point {
+        result.has(point) == (hops[last].has(point) and is_public_or_listed(point, directory))
+      }
+    }
+  }
+
+  claim if every last in 0..hops.size { not is_last_landmark(last, hops, directory) } {
+    result == hops[0]
+  }
+
+  for points in reverse hops {
+    if points.is_empty() { break }
+    landmarks = points.filter(point => is_public_or_listed(point, directory))
+    if not landmarks.is_empty() { return landmarks }
+  }
+
+  hops[0]
+}
+
+fn is_public_or_listed(point: Point, directory: Directory) -> Bool {
+  match point {
+    :router(_) => true
+    :address(address) => not directory.is_local(address)  // It may be a private destination.
+    :location(_) | :local(_, _) => false
+  }
+}
+
+fn senders(replies: [Reply], origin: [Point], trace: Trace, directory: Directory) -> List<Point> {
+  claim are_senders(result, replies, origin, trace, directory)
   claim every point in result { result.count_of(point) == 1 }
 
   var points = List<Point>()
   for reply in replies {
-    points.push_unique(identify(reply.address, location, trace, directory))
+    points.push_unique(identify(reply.address, origin, trace, directory))
   }
 
-  // The order in which a hop's routers answered mustn't keep two gaps apart.
+  // The order in which a hop's routers answered mustn't keep gaps or private addresses apart.
   points.sorted_by(point => "{point}")
 }
 
-fn identify(address: Addr, location: Str, trace: Trace, directory: Directory) -> Point {
-  if directory.router_name(address) is some(name) { return :router(name) }
-  if directory.is_local(address) and not trace.destinations().has(address) {
-    return :local(location, address)
-  }
+spec fn is_unlisted_private(address: Addr, directory: Directory) -> Bool {
+  directory.router_name(address) is none and directory.is_local(address)
+}
 
-  :address(address)
+fn identify(address: Addr, origin: [Point], trace: Trace, directory: Directory) -> Point {
+  claim is_public_or_listed(result, directory) == not is_unlisted_private(address, directory)
+
+  point = identify_shared(address, directory)
+  if is_public_or_listed(point, directory) or trace.destinations().has(address) { return point }
+  :local(origin, address)
+}
+
+// The router of an address that means the same everywhere.
+fn identify_shared(address: Addr, directory: Directory) -> Point {
+  if directory.router_name(address) is some(name) { :router(name) } else { :address(address) }
 }
 
 // Rule 2: when an address in one trace is the same router as an address in another.
 pub proof fn same_router(
   directory: Directory,
   address: Addr,
-  location: Str,
+  origin: [Point],
   trace: Trace,
   other: Addr,
-  other_location: Str,
+  other_origin: [Point],
   other_trace: Trace,
 ) {
-  spec is_same = identify(address, location, trace, directory)
-    == identify(other, other_location, other_trace, directory)
+  spec is_same = identify(address, origin, trace, directory)
+    == identify(other, other_origin, other_trace, directory)
 
   // Different addresses are one router only as aliases.
   claim if address != other {
@@ -149,7 +214,7 @@ pub proof fn same_router(
         and directory.router_name(address) == directory.router_name(other))
   }
 
-  // A private address is local to its location, except in traces that are headed for it.
+  // A private address goes by its origin, except in traces that are headed for it.
   spec is_end = trace.destinations().has(address)
   spec is_other_end = other_trace.destinations().has(address)
   claim if address == other {
@@ -157,7 +222,49 @@ pub proof fn same_router(
       == (directory.router_name(address) is not none
         or not directory.is_local(address)
         or (is_end and is_other_end)
-        or (not is_end and not is_other_end and location == other_location))
+        or (not is_end and not is_other_end and origin == other_origin))
+  }
+}
+
+// Rule 9: every location may have a 10.0.0.1 on its way out, and no other location passes that one.
+pub proof fn way_out_is_never_shared(
+  directory: Directory,
+  location: Str,
+  trace: Trace,
+  at: Size,
+  other_location: Str,
+  other_trace: Trace,
+) {
+  require location != other_location, at < trace.hops.size
+  require every earlier in 0..at {
+    every reply in trace.hops[earlier] { is_unlisted_private(reply.address, directory) }
+  }
+
+  claim every point in points_by_hop(location, trace, directory)[at + 1] {
+    if any points in points_by_hop(other_location, other_trace, directory) { points.has(point) } {
+      any reply in trace.hops[at] {
+        point == identify_shared(reply.address, directory)
+          and (not is_unlisted_private(reply.address, directory)
+            or trace.destinations().has(reply.address))
+      }
+    }
+  }
+
+  hops = points_by_hop(location, trace, directory)
+  others = points_by_hop(other_location, other_trace, directory)
+  prove every hop in 0..at + 1 {
+    every point in hops[hop] { not is_public_or_listed(point, directory) }
+  }
+
+  prove origin_after(hops[..at + 1], directory) == [Point.location(location)]
+  prove every hop in 0..others.size {
+    origin_after(others[..hop + 1], directory) != [Point.location(location)]
+  }
+
+  prove every hop in 0..others.size {
+    every point in others[hop] {
+      if point is :local(origin, _) { origin != [Point.location(location)] }
+    }
   }
 }
 

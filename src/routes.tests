@@ -23,12 +23,35 @@ test "a router's aliases are one point" {
   expect outline(route_from("ams", "1 192.0.2.1 1 ms 10.0.0.1 2 ms", listed)) == "ams core"
 }
 
-test "a private address is another router at each location, unless it's the destination" {
+test "a private address on the way out is each location's own, unless it's the destination" {
   text = "traceroute to x (10.0.0.9)\n1 10.0.0.1 1 ms\n2 10.0.0.9 2 ms"
   ams = route_from("ams", text)
   fra = route_from("fra", text)
   expect ams.steps[1] != fra.steps[1] and ams.steps[2] == fra.steps[2]
   expect ams.steps[1] == route_from("ams", text).steps[1]
+}
+
+// Whether 10.0.0.1 is one router when it follows these hops from two locations.
+fn is_one_router_after(one: Str, other: Str) -> Bool {
+  listed = "address,router,owner\n192.0.2.8/31,core,\n10.9.0.0/16,,Us"
+  [ams, fra] = [("ams", one), ("fra", other)].map(((location, hops)) => {
+    route_from(location, "traceroute to x (10.0.0.9)\n{hops}\n3 10.0.0.1", listed).steps
+  }) else panic("there are two")
+
+  ams[ams.size - 1].places == fra[fra.size - 1].places
+}
+
+test "a private address goes by the last public or listed routers before it" {
+  expect is_one_router_after("1 192.0.2.1\n2 192.0.2.3", "1 192.0.2.2\n2 192.0.2.3")
+  expect is_one_router_after("1 192.0.2.1\n2 10.0.0.2", "2 192.0.2.1 10.0.0.3")
+  expect is_one_router_after("2 192.0.2.1 192.0.2.8", "2 192.0.2.9 192.0.2.8 192.0.2.1")
+  expect is_one_router_after("2 10.9.0.1", "2 10.9.0.1")
+  expect not is_one_router_after("2 192.0.2.1", each("2 192.0.2.2", "2 192.0.2.1 192.0.2.2"))
+}
+
+test "after silence, or only private addresses, it's local, even if one is the destination" {
+  hops = each("1 192.0.2.1\n2 *", "1 *\n2 10.0.0.2", "1 10.0.0.3\n2 10.0.0.9")
+  expect not is_one_router_after(hops, hops)
 }
 
 test "a trace arrives when its destination answers, by any alias" {

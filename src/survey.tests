@@ -24,6 +24,13 @@ test "routes have the model's steps and health, and equal places are its equal s
   }
 }
 
+fn has_shared_private_hop(known: Survey) -> Bool {
+  known.network.links.any(
+    link => known.network.places[link.to] is :known(:local(_, _))
+      and Set.of(link.routes.map(route => known.routes[route].location)).size > 1
+  )
+}
+
 // The tests that take a seed would still pass if the incidents became dull.
 test "each kind of case is in at least a tenth of the generated incidents" {
   all = List.filled_by(100, seed => Incident(u32(seed)).survey())
@@ -31,6 +38,7 @@ test "each kind of case is in at least a tenth of the generated incidents" {
   expect all.count(known => known.route_name(0).contains("#")) >= 10
   expect all.count(known => known.network.places.has(:known(:router("core")))) >= 10
   expect all.count(known => known.network.places.any(place => place is :known(:local(_, _)))) >= 10
+  expect all.count(has_shared_private_hop) >= 10
   expect all.count(known => known.network.places.any(place => place is :known(:address(:v6(_, _)))))
     >= 10
   expect all.count(known => known.network.places.any(place => place is :lost(_, _))) >= 10
