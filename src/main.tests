@@ -192,3 +192,17 @@ test "a carrier's private hop doesn't hide a shared stretch" with scenarios {
     expect seen.cards.count(card => card.title == "10.200.0.1") == 2
   })
 }
+
+test "a misspelled column is refused, and a column of remarks isn't" with scenarios {
+  with_tool(() => {
+    write_file("a.txt", slow_trace("192.0.2.1"))
+    write_file("t.csv", "address,routers,owner\n198.51.100.1,fra,Transit\n")
+    expect run_command("a.txt --networks t.csv")
+      == refusal(1, `t.csv:1: expected the heading address,router,owner, but found "routers"`)
+
+    write_file("t.csv", "address,router,owner,note\n198.51.100.1,fra,Transit,new card in May\n")
+    seen = Reading(run_command("a.txt --networks t.csv").stdout)
+    card = seen.cards.first_where(card => card.title == "fra") else panic("fra is missing")
+    expect seen.bands is [band] and band.owner == "Transit" and band.area.holds(card.area)
+  })
+}
