@@ -113,3 +113,36 @@ test "a zone in the table is ignored, as it is in a trace" {
   expect directory.router_name(ip("fe80::1")) == "gateway"
   expect directory.address_owner(ip("fe80::2")) == "Us"
 }
+
+table SampleColumn | heading: Str | cell: Str   | is_known: Bool {
+  address          | "address"    | "192.0.2.1" | true
+  router           | " Router"    | "core"      | true
+  owner            | "owner"      | "Us"        | true
+  bad_address      | "adress"     | "192.0.2.1" | false
+  bad_router       | "Routers"    | "core"      | false
+  bad_owner        | "owned by"   | "Us"        | false
+  remark           | "note"       | "new"       | false
+  nameless         | ""           | "core"      | false
+}
+
+test "no choice of columns loses a router or an owner without naming the unknown ones" {
+  var columns = SampleColumn.all.filter(_ => each(false, true))
+  if each(false, true) { columns.reverse() }
+  text = "{columns.map(column => column.heading).join(",")}\n{columns.map(column => column.cell).join(",")}"
+  unknown = columns.filter(column => not column.is_known)
+  is_complete = columns.has(:router) and columns.has(:owner)
+  is_valid = columns.has(:address) and (is_complete or (unknown.is_empty() and columns.size == 2))
+
+  directory = parse(text) catch e {
+    expect not is_valid and e.line_number == 1
+
+    // A lone nameless column is just a blank line.
+    if is_complete or columns == [:nameless] { return }
+    expect unknown.all(column => e.message.contains("\"{column.heading}\""))
+    return
+  }
+
+  expect is_valid
+  expect (directory.router_name(ip("192.0.2.1")) == "core") == columns.has(:router)
+  expect (directory.address_owner(ip("192.0.2.1")) == "Us") == columns.has(:owner)
+}
