@@ -5,7 +5,6 @@
 - **Which links did a trace use when several routers answered one hop?** A trace doesn't record that. It's drawn through all of them, and joined to every router of the next hop. If that hop has several too, some of those links may not exist, so they're drawn thinner. They still count as used.
 - **Is a gap a link?** For highlighting it is. A gap that only slow traces cross is highlighted, even if a healthy trace joins the same two routers some other way.
 - **Are paths parallel if they pass two cards of one router?** They're listed as parallel, since the list describes the picture. So where a router is drawn twice, two listed paths may pass the very same routers.
-- **Should an unknown column in the table be refused?** It's ignored, to allow remarks. So a heading such as `address,routers,owner` loses every alias without warning.
 
 ## Rules that must always hold
 1. I can follow every trace from its location, left to right, through all of its hops in their recorded order.
@@ -33,6 +32,7 @@
 - With `--slow-over`, a trace with no time from its destination is *unmeasured*, unless `--slow` names it. It's gray, and neither accuses a link nor clears one. Without that option, an unnamed trace that didn't arrive is unmeasured too, so long as some trace in the run arrived, at whichever destination. If none did, it's healthy, since the server probably ignores probes.
 - A name in `--slow` that isn't a location is refused. So is an `--out` that's one of the inputs, and a file of traces that's given twice, by any path or link.
 - A location's name is its file's, without the folder or the extension. Files that would share a name go by their paths as given.
-- A router's owner is the one on a row that names the router, or else that of the range of its first alias that has one. A table that contradicts itself is refused.
+- A router's owner is the one on a row that names the router, or else that of the range of its first alias that has one. That may be a range as wide as 0.0.0.0/0. A table that contradicts itself is refused.
+- A column with a blank heading, as in `address,owner,`, counts as an unknown one.
 - A router with no owner is in no band. A gap is in a band only if both of its ends have that owner. An owner may have several bands, as when a route leaves its network and comes back.
 - Blank lines, `#` comments, `$` prompts and traceroute's warnings are skipped. Any other line that isn't understood is an error.

@@ -7,7 +7,7 @@ Merges saved route traces from many locations into one SVG diagram, to show what
 
 ## What it reads
 - **Traces.** Each file is one location, and is named after it. It holds one or more runs of Linux or BSD `traceroute`, or of `mtr --report -w` with `-n` or `-b`, so that it has whole addresses. IPv4 and IPv6 both work.
-- **`--networks`** is optional CSV with the columns `address,router,owner`. An address may be a network such as `192.0.2.0/24`, and the narrowest row wins. Addresses with the same `router` are aliases, and are drawn as one. Either `router` or `owner` may be blank, and a blank owner is filled in from a wider row.
+- **`--networks`** is optional CSV with the columns `address,router,owner`. An address may be a network such as `192.0.2.0/24`, and the narrowest row wins. Addresses with the same `router` are aliases, and are drawn as one. Either `router` or `owner` may be blank, and a blank owner is filled in from a wider row. You can leave out one of those two columns, or add others for remarks, but not both: that looks like a misspelling, so it's refused, and the unknown columns are named.
 - **`--destination`** gives the servers' IP addresses, with commas between them, and may be repeated. It's for mtr and BSD traces, and any others with no heading that names their destination. Such a trace has then arrived only if one of these addresses, or an alias of one, answered, and only those answers give its time. Without the option its destination is guessed from its last hop, so **a trace that was cut short looks as if it arrived**, and may count as healthy and clear the guilty links.
 - **`--slow`** names the slow locations, and **`--slow-over`** makes a trace slow if its quickest answer from the destination took more than that many milliseconds. You can use both. A trace that didn't arrive, and isn't named, is *unmeasured* and clears no link. The exception is when there's no limit and no trace arrived at all: the server probably ignores probes, so it's healthy.
 

@@ -91,10 +91,9 @@ fn Row.check_agrees(self, subject: Str, earlier: Str?, value: Str) {
 
 fn read_rows(text: Str) -> List<Row> {
   var reader = csv.named_reader(text, ','), rows = List<Row>()
-  reader.rename_columns(name => name.trim().lower_ascii())
-  if not reader.names.has("address") or not reader.names.any(name => name is "router" | "owner") {
-    fail BadTable { line_number: 1, message: "expected the heading address,router,owner" }
-  }
+  unknown = reader.names.filter(name => column_name(name) is not "address" | "router" | "owner")
+  reader.rename_columns(column_name)
+  check_heading(reader.names, unknown)
 
   while reader.next() {
     line_number = reader.line
@@ -112,6 +111,21 @@ fn read_rows(text: Str) -> List<Row> {
   }
 
   rows
+}
+
+fn column_name(written: Str) -> Text { written.trim().lower_ascii() }
+
+// An unknown column may hold remarks. But if a column is missing, it may be that one misspelled.
+fn check_heading(names: [Text], unknown: [Text]) {
+  missing = ["router", "owner"].count(name => not names.has(name))
+  if names.has("address") and (missing == 0 or (missing == 1 and unknown.is_empty())) { return }
+
+  var message = "expected the heading address,router,owner"
+  if not unknown.is_empty() {
+    message.add(", but found {unknown.map(name => "\"{name}\"").join(", ")}")
+  }
+
+  fail BadTable { line_number: 1, message }
 }
 
 // Returns none for a blank cell or a missing column.

@@ -137,7 +137,7 @@ test "no choice of columns loses a router or an owner without naming the unknown
     expect not is_valid and e.line_number == 1
 
     // A lone nameless column is just a blank line.
-    if is_complete or columns == [:nameless] { return }
+    if columns == [:nameless] { return }
     expect unknown.all(column => e.message.contains("\"{column.heading}\""))
     return
   }
