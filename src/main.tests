@@ -206,3 +206,14 @@ test "a misspelled column is refused, and a column of remarks isn't" with scenar
     expect seen.bands is [band] and band.owner == "Transit" and band.area.holds(card.area)
   })
 }
+
+test "an mtr row that lost every probe isn't an answer in 0 ms" with scenarios {
+  lost = """
+    HOST: edge Loss% Snt Last Avg Best Wrst StDev
+     1.|-- 192.0.2.3 0.0% 10 1.0 1.0 1.0 1.0 0.0
+     2.|-- 198.51.100.1 0.0% 10 9.0 9.0 9.0 9.0 0.0
+     3.|-- 198.51.100.9 0.0% 10 130.0 130.0 130.0 130.0 0.0
+     4.|-- 203.0.113.80 100.0 10 0.0 0.0 0.0 0.0 0.0
+    """
+  with_tool(() => check_clears_nothing(lost, "--slow-over 100"))
+}
