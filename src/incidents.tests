@@ -193,8 +193,10 @@ pub fn Site.file(self) -> Text {
 
 fn hop_lines(tool: Tool, hop: Int, hosts: [Host]) -> Text {
   if hosts.is_empty() {
+    // mtr may show an address even though every probe was lost.
+    shown = if hop % 2 == 0 { Host.z.address } else { "???" }
     return if tool is :mtr {
-      " {hop}.|-- ??? 100.0 10 0.0 0.0 0.0 0.0 0.0"
+      " {hop}.|-- {shown} 100.0 10 0.0 0.0 0.0 0.0 0.0"
     } else {
       " {hop}  * * *"
     }

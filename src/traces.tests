@@ -122,3 +122,17 @@ test "no line of hops may have words left over" (seed: u32) {
     expect parse(damaged) fails BadTrace { .. }
   }
 }
+
+test "a hop of mtr's is silent just if no probe was answered, whichever columns say so" {
+  (answered, loss) = each((0, "100.0"), (0, "100.0%"), (1, "99.9%"), (1000, "0.0%"))
+  (columns, cells) = each(
+    ("Loss% Snt Best", "{loss} 1000 0.0"),
+    ("Best Loss%", "0.0 {loss}"),
+    ("Rcv Best", "{answered} 0.0"),
+    ("Drop Snt Best", "{1000 - answered} 1000 0.0"),
+  )
+  further = each("", "\n  |  `|-- 192.0.2.2")
+  hops = parse("HOST: edge {columns}\n1.|-- 192.0.2.1 {cells}{further}")[0].hops
+  expect hops.size == 1 and hops[0].is_empty() == (answered == 0)
+  expect hops[0].is_empty() or hops[0][0].time == 0
+}
