@@ -26,7 +26,7 @@
 - A stretch's number is at the middle of its first link's curve, or as near as it can be without covering another. In a very dense mesh, some may still overlap.
 - Branches of a split that have rejoined count as one from there on. If they meet at several cards, only one of the first is listed.
 - A heading begins a new trace in a file, and so does a traceroute line that goes back to hop 1.
-- A hop whose line is missing is silent. A hop at which any probe was answered isn't.
+- A hop whose line is missing is silent. So is an mtr row with 100% loss, or whose Rcv or Drop says that no probe came back, whatever addresses or times it shows. A hop at which any probe was answered isn't.
 - Silence at the end of a trace merges with nothing, and isn't joined to the destination.
 - mtr and a traceroute saved without its heading don't name their destination. Without `--destination`, it's taken to be every router of the last hop, unless that's silent, reported an error such as `!H`, or is in a loop: its address answered earlier, and then only others did.
 - With `--slow-over`, a trace with no time from its destination is *unmeasured*, unless `--slow` names it. It's gray, and neither accuses a link nor clears one. Without that option, an unnamed trace that didn't arrive is unmeasured too, so long as some trace in the run arrived, at whichever destination. If none did, it's healthy, since the server probably ignores probes.

@@ -143,7 +143,9 @@ fn Trace.add_mtr_line(edit self, words: [Str], columns: [Text]) {
     further = without_mtr_margin(words)
     (reply, word_count) = parse_responder(further) else fail Problem.unknown_line
     if @hops.is_empty() or word_count < further.size { fail Problem.unknown_line }
-    @add_reply(reply)
+
+    // A row's counts cover all of its routers, so none of those below a silent row answered.
+    if not @hops[@hops.size - 1].is_empty() { @add_reply(reply) }
     return
   }
 
@@ -158,7 +160,15 @@ fn Trace.add_mtr_line(edit self, words: [Str], columns: [Text]) {
     time = parse_time(cells[best]) else fail Problem.bad_mtr_row
   }
 
-  @add_reply(Reply { ..reply, time })
+  if not is_total_loss(cells, columns) { @add_reply(Reply { ..reply, time }) }
+}
+
+// Whether a row says that no probe was answered. It may still show an address, and times of 0.0.
+fn is_total_loss(cells: [Str], columns: [Text]) -> Bool {
+  [loss, received, dropped, sent] = ["Loss%", "Rcv", "Drop", "Snt"].map(
+    name => cells[try columns.find(name)].trim_suffix("%").to_float()
+  ) else panic("there are four")
+  loss == 100.0 or received == 0.0 or (dropped is not none and dropped == sent)
 }
 
 // Drops the tree that mtr draws before a router, and the AS number that -z adds.
