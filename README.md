@@ -29,12 +29,12 @@ The proofs begin with the traces and the table as they were read, and end at the
 - **Routers.** Two different addresses are one router exactly when the table gives them the same router name. An address is the same router everywhere, unless it's private and unlisted. Then it goes by the public and listed routers of the last hop that had any, or by its location if there's none or a silent hop lies between, and two that go by different ones are never one router. It's one more router in the traces whose destination it is, so a destination is the same router from every location. Destinations apart, an unlisted private address before any public or listed router is never on another location's route. Looking an address up in the table, telling whether it's private, and guessing the destination of a trace that doesn't name it, are only tested.
 - **Merging.** Only equal places share a node, so gaps merge only when they have the same length and the same known ends. Equal places do share one, unless the links put one of them to the right of the other. That a gap's ends, and the routers that a private address goes by, are equal in whatever order they answered is only tested.
 - **Links.** They join just the consecutive steps of each route, and carry just the routes that pass them. Two routers are linked directly only if they answered two hops in a row of some trace. A link is given the silent style exactly when one of its ends is a gap.
-- **Slow traces.** A trace is slow exactly when its location is named, or its quickest answer from the destination is over the limit. With a limit, one that has no time is never healthy. Once any trace has arrived, one that didn't is never healthy, so it clears no link. All the others are healthy. Picking out the destination's answers is only tested.
+- **Slow traces.** A trace is slow exactly when its location is named, or its quickest answer from the destination is over the limit. With a limit, one that has no time is never healthy. Once any trace has arrived, one that didn't is never healthy, so it clears no link. All the others are healthy. An answer counts as the destination's exactly when it's from one of the trace's destinations or an alias of one, and a destination that's named is never replaced by a guess. Collecting a trace's answers, and giving it the addresses from `--destination`, are only tested.
 - **Highlights.** A link is marked exactly when a slow trace goes straight from one of its ends to the other and no healthy trace does. It's marked for deep yellow exactly when those slow traces come from several locations.
 - **Bands.** A router is assigned to a band of the owner that's looked up for it, or to none if it has none. A gap is only assigned to a band whose owner has all of its ends. Where bands and cards are drawn is only tested.
 
 That the network has no cycle, and that every link runs from left to right, are checked on every run.
 
-The rest is only tested: reading the files and options, the lists of shared stretches and parallel paths, the layout and the SVG. Generated incidents mix all three formats, aliases, private and IPv6 addresses, loops, unmeasured traces and locations with several traces. Tests read each one's finished SVG by its shapes and words, and compare its lines, gaps, highlights, bands and stretches with a plain model. They also check that nothing hides a card or a stretch's number, and check the parallel paths by a slow search. All of the traces were written or generated for the tests, and none is a real capture.
+The rest is only tested: reading the files and options, the lists of shared stretches and parallel paths, the layout and the SVG. Generated incidents mix all three formats, aliases, private and IPv6 addresses, named destinations, loops, unmeasured traces and locations with several traces. Tests read each one's finished SVG by its shapes and words, and compare its lines, gaps, highlights, bands and stretches with a plain model. They also check that nothing hides a card or a stretch's number, and check the parallel paths by a slow search. All of the traces were written or generated for the tests, and none is a real capture.
 
 A script runs 500 locations. 3,000 take about two seconds, though the picture is then too tall to be of much use.

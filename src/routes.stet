@@ -59,6 +59,15 @@ spec fn are_senders(
     }
 }
 
+spec fn are_aliases(address: Addr, other: Addr, directory: Directory) -> Bool {
+  directory.router_name(address) is not none
+    and directory.router_name(address) == directory.router_name(other)
+}
+
+spec fn is_destination(address: Addr, trace: Trace, directory: Directory) -> Bool {
+  any end in trace.destinations() { end == address or are_aliases(end, address, directory) }
+}
+
 // `number` has to be different for each route in a picture.
 pub fn Route.new(number: Int, location: Str, trace: Trace, directory: Directory) -> Route {
   claim result.location == location
@@ -66,6 +75,12 @@ pub fn Route.new(number: Int, location: Str, trace: Trace, directory: Directory)
 
   // Traces converge: a destination is never a different router at each location.
   claim every arrival in result.arrivals { arrival.point is not :local(_, _) }
+
+  // Just the answers of a destination, or of an alias of one, say that the trace arrived and when.
+  claim every arrival: Sighting {
+    result.arrivals.has(arrival)
+      == (result.sightings.has(arrival) and is_destination(arrival.reply.address, trace, directory))
+  }
 
   // A router comes straight after a gap just if the hop before it was silent.
   claim every at in 1..result.steps.size {
@@ -76,16 +91,24 @@ pub fn Route.new(number: Int, location: Str, trace: Trace, directory: Directory)
   }
 
   hops = points_by_hop(location, trace, directory)
+  ends = trace.destinations().map(address => identify_shared(address, directory))
   var sightings = List<Sighting>()
   for index, replies in trace.hops {
+    invariant every seen in sightings {
+      ends.has(seen.point) == is_destination(seen.reply.address, trace, directory)
+    }
+
     origin = origin_after(hops[..index + 1], directory)
     for reply in replies {
+      invariant every seen in sightings {
+        ends.has(seen.point) == is_destination(seen.reply.address, trace, directory)
+      }
+
       point = identify(reply.address, origin, trace, directory)
       sightings.push(Sighting { hop: index + 1, point, reply })
     }
   }
 
-  ends = trace.destinations().map(address => identify_shared(address, directory))
   arrivals = sightings.filter(sighting => ends.has(sighting.point))
   Route { location, steps: measure_gaps(number, hops), sightings, arrivals }
 }
@@ -208,11 +231,7 @@ pub proof fn same_router(
     == identify(other, other_origin, other_trace, directory)
 
   // Different addresses are one router only as aliases.
-  claim if address != other {
-    is_same
-      == (directory.router_name(address) is not none
-        and directory.router_name(address) == directory.router_name(other))
-  }
+  claim if address != other { is_same == are_aliases(address, other, directory) }
 
   // A private address goes by its origin, except in traces that are headed for it.
   spec is_end = trace.destinations().has(address)
