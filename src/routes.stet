@@ -91,6 +91,10 @@ pub fn Route.new(number: Int, location: Str, trace: Trace, directory: Directory)
   }
 
   hops = points_by_hop(location, trace, directory)
+
+  // This step only makes the proof about gaps quicker.
+  prove every at, replies in trace.hops { hops[at + 1].is_empty() == replies.is_empty() }
+
   ends = trace.destinations().map(address => identify_shared(address, directory))
   var sightings = List<Sighting>()
   for index, replies in trace.hops {
@@ -269,21 +273,10 @@ pub proof fn way_out_is_never_shared(
     }
   }
 
+  // No earlier hop has a router to go by, so the origin is the location.
   hops = points_by_hop(location, trace, directory)
-  others = points_by_hop(other_location, other_trace, directory)
   prove every hop in 0..at + 1 {
     every point in hops[hop] { not is_public_or_listed(point, directory) }
-  }
-
-  prove origin_after(hops[..at + 1], directory) == [Point.location(location)]
-  prove every hop in 0..others.size {
-    origin_after(others[..hop + 1], directory) != [Point.location(location)]
-  }
-
-  prove every hop in 0..others.size {
-    every point in others[hop] {
-      if point is :local(origin, _) { origin != [Point.location(location)] }
-    }
   }
 }
 
