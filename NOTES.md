@@ -1,10 +1,7 @@
 # Notes
 
 ## Open questions about the spec
-- **What makes a trace slow?** The spec doesn't say, and a fixed limit would blame distant locations. So the user names the slow locations, gives a time limit, or both. With neither, nothing is highlighted.
-- **Which links did a trace use when several routers answered one hop?** A trace doesn't record that. It's drawn through all of them, and joined to every router of the next hop. If that hop has several too, some of those links may not exist, so they're drawn thinner. They still count as used.
-- **Is a gap a link?** For highlighting it is. A gap that only slow traces cross is highlighted, even if a healthy trace joins the same two routers some other way.
-- **Are paths parallel if they pass two cards of one router?** They're listed as parallel, since the list describes the picture. So where a router is drawn twice, two listed paths may pass the very same routers.
+None.
 
 ## Rules that must always hold
 1. I can follow every trace from its location, left to right, through all of its hops in their recorded order.
@@ -18,6 +15,10 @@
 9. An unlisted private address on the way out of one location, before any public or listed router, is never merged with another location's, unless it's the destination.
 
 ## Other rules
+- A trace is slow if the user names its location, or if it's over the user's time limit. There's no built-in limit, which would blame distant locations. With neither option, nothing is highlighted.
+- If several routers answered one hop, the trace is drawn through all of them, and each is joined to every router of the next hop. If that hop has several too, some of those links may not exist, so they're drawn thinner. They still count as used.
+- For highlighting, a gap is a link. One that only slow traces cross is highlighted, even if a healthy trace joins the same two routers some other way.
+- The list of parallel paths describes the picture. So where a router is drawn twice, two listed paths may pass the very same routers.
 - A private address, such as 10.0.0.1, is *listed* if the table names its router or has a row for it within its private range. An unlisted one has no owner, even under a row for 0.0.0.0/0, unless it's the trace's destination.
 - An unlisted private address goes by the last hop before it that a public or listed router answered. Two are one router exactly when they have the same address, and that hop had the same public or listed routers, from whichever location. If there's no such hop, or a silent hop lies between, it's local to its location. A private destination is one router everywhere, but no later hop goes by it.
 - An IPv4-mapped address or network is read as IPv4, and a zone such as `%eth0` is ignored. That goes for traces, the table and `--destination`.
@@ -29,7 +30,7 @@
 - A hop whose line is missing is silent. So is an mtr row with 100% loss, or whose Rcv or Drop says that no probe came back, whatever addresses or times it shows. A hop at which any probe was answered isn't.
 - Silence at the end of a trace merges with nothing, and isn't joined to the destination.
 - mtr and a traceroute saved without its heading don't name their destination. Without `--destination`, it's taken to be every router of the last hop, unless that's silent, reported an error such as `!H`, or is in a loop: its address answered earlier, and then only others did.
-- With `--slow-over`, a trace with no time from its destination is *unmeasured*, unless `--slow` names it. It's gray, and neither accuses a link nor clears one. Without that option, an unnamed trace that didn't arrive is unmeasured too, so long as some trace in the run arrived, at whichever destination. If none did, it's healthy, since the server probably ignores probes.
+- With `--slow-over`, a trace with no time from its destination is *unmeasured*, unless `--slow` names it. It's gray, and neither accuses a link nor clears one. Without that option, an unnamed trace that didn't arrive is unmeasured too, so long as some trace in the run arrived, at whichever destination, even a guessed one. If none did, it's healthy, since the server probably ignores probes.
 - A name in `--slow` that isn't a location is refused. So is an `--out` that's one of the inputs, and a file of traces that's given twice, by any path or link.
 - A location's name is its file's, without the folder or the extension. Files that would share a name go by their paths as given.
 - A router's owner is the one on a row that names the router, or else that of the range of its first alias that has one. That may be a range as wide as 0.0.0.0/0. A table that contradicts itself is refused.

@@ -14,7 +14,7 @@ import ./traces { Milliseconds }
 data Options {
   files: Files,
   networks: cli.File?,       // a CSV table with the columns address, router and owner
-  destinations: List<Text>,  // the servers' addresses, for traces whose headings don't name one
+  destinations: List<Text>,  // where traces went if they don't say, with commas between them
   slow: List<Text>,          // the slow locations, with commas between them
   slow_over: Limit?,         // a trace is slow if its destination took longer than this to answer
   out: cli.File?,            // save the picture here instead of printing it
