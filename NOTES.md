@@ -13,6 +13,9 @@ None.
 7. The picture doesn't depend on the order in which files or destinations are named.
 8. Once any trace has arrived, one that didn't arrive never clears a link.
 9. An unlisted private address on the way out of one location, before any public or listed router, is never merged with another location's, unless it's the destination.
+10. A router that's merely slow to answer is never blamed: no leg adds less than 0, and a trace's legs up to any hop never total more than a later answer, or than its destination's time.
+11. Delay across silent hops is never put on a direct link.
+12. The text and the picture give the same findings, in whatever order the files are named.
 
 ## Other rules
 - A trace is slow if the user names its location, or if it's over the user's time limit. There's no built-in limit, which would blame distant locations. With neither option, nothing is highlighted.
@@ -37,3 +40,12 @@ None.
 - A column with a blank heading, as in `address,owner,`, counts as an unknown one.
 - A router with no owner is in no band. A gap is in a band only if both of its ends have that owner. An owner may have several bands, as when a route leaves its network and comes back.
 - Blank lines, `#` comments, `$` prompts and traceroute's warnings are skipped. Any other line that isn't understood is an error.
+- A hop's time is its quickest answer, from any router, so it has one if any of its routers gave one. Its *lasting time* is the least of that, every later hop's, and the trace's time from its destination. The location's is 0.
+- A *leg* goes from the location, or a hop that answered, to the next hop that answered, across any silence, and adds the difference between their lasting times. None starts or ends at a hop that answered without a time. If the destination gave no time, none ends at the last timed hop.
+- Legs are the same when they have exactly the same routers at each end, and as many silent hops. Aliases and private addresses count as in the picture, so two lines may name different legs in the same words. A trace that loops may pass a leg several times, and each time counts.
+- A delay's range and locations cover only the times that its leg added more than `--delays` to a slow trace. Its healthy range covers every time that a healthy trace has the leg, and is left out if none does. Unmeasured traces count nowhere.
+- Delays with the most locations come first, then those with the greatest top of their range, then by their text. The routers at one end are sorted as they're written, with their owners. All text sorts by code point. Figures are exact, and a range with equal ends is one figure.
+- With `--delays`, the picture always has the list, after the shared stretches, and the tags' entry in the legend. An empty list is "None."
+- A listed leg has one tag, with the bottom of its range, even if it's drawn twice. The tag is at the start of one of its links, which leaves its gap if it has one. Of several links, it takes the one with the fewest traces. The columns move apart to make room, so a tag hides no card, no stretch's number and no other tag.
+- `--text` always has the part on stretches, even with no slow trace, and never the parallel paths. A control character in a name is replaced, so each finding is one line.
+- With `--text` and `--out`, the picture is saved first. If that fails, no findings are printed.
