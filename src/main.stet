@@ -1,10 +1,11 @@
-// The command: reads the traces and the table, and prints or saves the picture.
+// The command: reads the traces and the table, and prints or saves the picture or its findings.
 import addr { Addr }
 import cli
 import io
 import system
 import ./directory { Directory }
 import ./picture
+import ./summary
 import ./survey { Location, Survey }
 import ./suspects { Criteria }
 import ./traces { Milliseconds }
@@ -17,6 +18,7 @@ data Options {
   destinations: List<Text>,  // where traces went if they don't say, with commas between them
   slow: List<Text>,          // the slow locations, with commas between them
   slow_over: Limit?,         // a trace is slow if its destination took longer than this to answer
+  text: Bool,                // print the findings as text instead of the picture
   out: cli.File?,            // save the picture here instead of printing it
 }
 
@@ -62,7 +64,11 @@ fn run(options: Options) {
     limit: options.slow_over,
   }
 
-  write_picture(options, picture.svg(Survey(locations, listed, criteria)))
+  known = Survey(locations, listed, criteria)
+
+  // The picture comes first, so that a run that can't save it prints no findings.
+  if not options.text or options.out is not none { write_picture(options, picture.svg(known)) }
+  if options.text { print_findings(summary.report(known)) }
 }
 
 fn read_text(file: cli.File) -> Text {
@@ -158,6 +164,10 @@ fn write_picture(options: Options, svg: Str) {
   io.save_or_print(options.out?.path(), add => add(svg)) catch e {
     fail Failure { trouble: :unwritable, message: "{e}" }
   }
+}
+
+fn print_findings(report: Str) {
+  io.write_stdout(report) catch e { fail Failure { trouble: :unwritable, message: "{e}" } }
 }
 
 fn is_input(options: Options, out: cli.File) -> Bool {

@@ -217,3 +217,81 @@ test "an mtr row that lost every probe isn't an answer in 0 ms" with scenarios {
     """
   with_tool(() => check_clears_nothing(lost, "--slow-over 100"))
 }
+
+// Writes a trace to the origin, with a hop for each item, such as "192.0.2.1 1 ms".
+fn write_trace(location: Str, hops: [Str]) {
+  lines = List.filled_by(hops.size, at => " {at + 1}  {hops[at]}\n")
+  write_file("{location}.txt", "{origin_heading}{lines.join("")}")
+}
+
+// The slow locations a and b reach fra by different aliases, and a's first router answers late.
+// Returns the arguments that name all of the files.
+fn write_transit_incident() -> Text {
+  write_trace("a", [
+    "192.0.2.1  95 ms",
+    "198.51.100.1  21 ms",
+    "198.51.100.9  131 ms",
+    "203.0.113.80  140 ms",
+  ])
+  write_trace("b", [
+    "192.0.2.2  2 ms",
+    "198.51.100.2  20 ms",
+    "198.51.100.9  132.5 ms",
+    "203.0.113.80  141 ms",
+  ])
+  write_trace("c", ["192.0.2.3  1 ms", "198.51.100.9  10 ms", "203.0.113.80  19 ms"])
+  write_file(
+    "t.csv",
+    """
+      address,router,owner
+      192.0.2.0/24,,Access
+      198.51.100.0/24,,Transit
+      198.51.100.1,fra,
+      198.51.100.2,fra,
+      198.51.100.9,ams,
+      """,
+  )
+  "a.txt b.txt c.txt --networks t.csv --slow-over 100"
+}
+
+const transit_findings = """
+  Routes from 3 locations to 203.0.113.80
+  3 traces: 2 slow, 1 healthy.
+
+  Stretches that slow locations have in common
+  1. fra → ams, used by 2 of 2 slow locations: a, b
+
+  """
+
+test "--text prints the findings, and with --out the picture is saved too" with scenarios {
+  with_tool(() => {
+    arguments = write_transit_incident()
+    expect run_command("{arguments} --text{each("", " -o out.svg")}")
+      == CommandResult { stdout: transit_findings }
+    expect run_command("{arguments} --text -o saved.svg").exit_code == 0
+    expect read_file("saved.svg") == run_command(arguments).stdout
+  })
+}
+
+test "a run that fails prints no findings" with scenarios {
+  (options, exit_code) = each(("-o missing/out.svg", 3), ("-o warsaw.txt", 2), ("nets.csv", 1))
+  with_tool(() => {
+    failed = run_command("warsaw.txt --text {options}")
+    expect failed.exit_code == exit_code and failed.stdout == ""
+  })
+}
+
+test "names can't add lines or escape codes to the text" with scenarios {
+  with_tool(() => {
+    write_file("a.txt", "1 192.0.2.1 1 ms")
+    write_file("b.csv", "address,router\n192.0.2.1,\"one\ntwo\u{1b}[2J\"")
+    expect run_command("a.txt -n b.csv --text").stdout == """
+      Routes from 1 location to one\u{fffd}two\u{fffd}[2J
+      1 trace: 1 healthy. With no slow trace, nothing is highlighted.
+
+      Stretches that slow locations have in common
+      None.
+
+      """
+  })
+}

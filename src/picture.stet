@@ -116,7 +116,7 @@ fn sample_highlight(class: Str) -> Html {
 
 fn Page.add_findings(edit self, known: Survey) {
   if known.healths.has(:slow) {
-    @add_subheading("Stretches that slow locations have in common")
+    @add_subheading(summary.stretches_title)
     if known.suspects.stretches.is_empty() {
       @add_paragraph("None. No two slow locations share a link that every healthy trace avoids.")
     }

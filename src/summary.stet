@@ -1,9 +1,27 @@
 // The findings, in sentences.
+import printf
 import ./cards
 import ./parallels { Parallel }
 import ./routes
 import ./survey { Survey }
 import ./suspects { Health, Stretch }
+
+pub const stretches_title = "Stretches that slow locations have in common"
+
+// What --text prints.
+pub fn report(known: Survey) -> Text {
+  found = known.suspects.stretches
+  numbered = List.filled_by(found.size, at => "{at + 1}. {stretch(known, found[at])}")
+  var lines: List<Text> = [heading(known), tally(known), "", stretches_title]
+  lines.append(or_none(numbered))
+
+  // Names come from files, and mustn't break a line or control the terminal.
+  lines.map(line => "{printf.replace_control_chars(line)}\n").join("")
+}
+
+fn or_none(take lines: List<Text>) -> List<Text> {
+  if lines.is_empty() { ["None."] } else { lines }
+}
 
 pub fn heading(known: Survey) -> Text {
   count = Set.of(known.routes.map(route => route.location)).size
