@@ -40,10 +40,12 @@ pub fn title(place: Place) -> Text {
   match place {
     :known(:location(name) | :router(name)) => name
     :known(:address(address) | :local(_, address)) => "{address}"
-    :gap(gap) => gap.length.with_noun("silent hop", "silent hops")
-    :lost(_, length) => length.with_noun("silent hop", "silent hops")
+    :gap(gap) => gap_title(gap.length)
+    :lost(_, length) => gap_title(length)
   }
 }
+
+pub fn gap_title(length: Int) -> Text { length.with_noun("silent hop", "silent hops") }
 
 // Such as "slow, 120.5 ms".
 pub fn outcome(known: Survey, route: Int) -> Text {
@@ -57,8 +59,10 @@ pub fn outcome(known: Survey, route: Int) -> Text {
 }
 
 fn time_text(time: Milliseconds?) -> Text {
-  if time is some(exact) { "{exact.text().without_trailing_zeros()} ms" } else { "not timed" }
+  if time is some(exact) { "{figure(exact)} ms" } else { "not timed" }
 }
+
+pub fn figure(time: Milliseconds) -> Text { time.text().without_trailing_zeros() }
 
 fn location_card(known: Survey, node: Int, name: Str, names: [Text]) -> Card {
   own = known.network.routes_through(node)

@@ -83,7 +83,7 @@ pub fn assign(merged: Network, all: [Route], listed: Directory) -> Columns {
 }
 
 // Nobody knows whose a silent hop is, so a gap is only put in a band that has both of its ends.
-fn place_owner(place: Place, listed: Directory) -> Text? {
+pub fn place_owner(place: Place, listed: Directory) -> Text? {
   claim belongs(place, result, listed)
 
   match place {

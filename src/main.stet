@@ -18,6 +18,7 @@ data Options {
   destinations: List<Text>,  // where traces went if they don't say, with commas between them
   slow: List<Text>,          // the slow locations, with commas between them
   slow_over: Limit?,         // a trace is slow if its destination took longer than this to answer
+  delays: Limit?,            // list where a slow trace loses more than this between two answers
   text: Bool,                // print the findings as text instead of the picture
   out: cli.File?,            // save the picture here instead of printing it
 }
@@ -31,6 +32,7 @@ Options is cli.Cli {
   destinations as "--destination ADDRESSES",
   slow as "-s --slow NAMES",
   slow_over as "--slow-over MS",
+  delays as "--delays MS",
   out as "-o --out SVG"
 }
 
@@ -64,7 +66,7 @@ fn run(options: Options) {
     limit: options.slow_over,
   }
 
-  known = Survey(locations, listed, criteria)
+  known = Survey(locations, listed, criteria, options.delays)
 
   // The picture comes first, so that a run that can't save it prints no findings.
   if not options.text or options.out is not none { write_picture(options, picture.svg(known)) }

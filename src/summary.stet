@@ -1,12 +1,15 @@
 // The findings, in sentences.
 import printf
 import ./cards
+import ./columns
+import ./delays { Delay, Range }
 import ./parallels { Parallel }
-import ./routes
+import ./routes { Place }
 import ./survey { Survey }
 import ./suspects { Health, Stretch }
 
 pub const stretches_title = "Stretches that slow locations have in common"
+pub const delays_title = "Where the delay begins"
 
 // What --text prints.
 pub fn report(known: Survey) -> Text {
@@ -14,6 +17,10 @@ pub fn report(known: Survey) -> Text {
   numbered = List.filled_by(found.size, at => "{at + 1}. {stretch(known, found[at])}")
   var lines: List<Text> = [heading(known), tally(known), "", stretches_title]
   lines.append(or_none(numbered))
+  if delay_lines(known) is some(listed) {
+    lines.append(["", delays_title])
+    lines.extend(listed)
+  }
 
   // Names come from files, and mustn't break a line or control the terminal.
   lines.map(line => "{printf.replace_control_chars(line)}\n").join("")
@@ -62,6 +69,36 @@ pub fn stretch(known: Survey, found: Stretch) -> Text {
   }
 
   "{course}, used by {found.locations.size} of {slow_location_count(known)} slow locations: {found.locations.join(", ")}"
+}
+
+// The list of delays, in order, or none if it wasn't asked for.
+pub fn delay_lines(known: Survey) -> List<Text>? {
+  ranked = (try known.delays)
+    .map(found => (-found.locations.size, -found.added.most, delay(known, found)))
+    .sorted()
+  or_none(ranked.map(((_, _, line)) => line))
+}
+
+fn delay(known: Survey, found: Delay) -> Text {
+  leg = found.leg
+  silence = if leg.silent_hops > 0 { "{cards.gap_title(leg.silent_hops)} → " } else { "" }
+  course = "{leg_end(known, leg.from)} → {silence}{leg_end(known, leg.to)}"
+  usual = if found.healthy is some(times) { " (healthy: {range(times)})" } else { "" }
+  "{course} adds {range(found.added)} for {found.locations.join(", ")}{usual}"
+}
+
+fn leg_end(known: Survey, places: [Place]) -> Text {
+  written = places.map(place => {
+    owner = columns.place_owner(place, known.directory)
+    cards.title(place) + if owner is some(name) { " ({name})" } else { "" }
+  })
+
+  written.sorted().join(" or ")
+}
+
+fn range(times: Range) -> Text {
+  least = cards.figure(times.least)
+  if times.least == times.most { "{least} ms" } else { "{least} to {cards.figure(times.most)} ms" }
 }
 
 pub fn parallel(known: Survey, found: Parallel) -> Text {

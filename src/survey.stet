@@ -1,12 +1,13 @@
 // Everything that's known about a set of traces, before any of it is drawn.
 part proofs/survey
 
+import ./delays { Delay }
 import ./directory { Directory }
 import ./network { Link, Network }
 import ./parallels { Parallel }
 import ./routes { Place, Point, Route, Step, covers, crosses, points_by_hop }
 import ./suspects { Criteria, Health, Suspects }
-import ./traces { Trace }
+import ./traces { Milliseconds, Trace }
 
 pub data Location { name: Text, traces: List<Trace> }
 
@@ -17,6 +18,7 @@ pub data Survey {
   network: Network,
   suspects: Suspects,
   parallels: List<Parallel>,
+  delays: List<Delay>?,  // none unless they were asked for
 }
 
 // Whether each trace has a route, and each route is from a trace.
@@ -72,7 +74,12 @@ spec fn is_honest(link: Link, places: [Place], locations: [Location], listed: Di
   }
 }
 
-pub fn Survey.new(locations: [Location], listed: Directory, criteria: Criteria) -> Survey {
+pub fn Survey.new(
+  locations: [Location],
+  listed: Directory,
+  criteria: Criteria,
+  delay_limit: Milliseconds? = none,
+) -> Survey {
   claim are_routes_of(result.routes, locations, listed)
   claim result.healths == criteria.judge_all(result.routes)
   claim result.network == network.merge(result.routes)
@@ -99,6 +106,7 @@ pub fn Survey.new(locations: [Location], listed: Directory, criteria: Criteria) 
     directory: listed,
     suspects: suspects.find(merged, all, healths),
     parallels: parallels.find(merged),
+    delays: delay_limit.map(limit => delays.find(all, healths, limit)),
     routes: all,
     healths,
     network: merged,

@@ -1,0 +1,44 @@
+// Finds the legs at which slow traces lose time.
+import ./legs { Leg, Measurement }
+import ./routes { Route }
+import ./suspects { Health }
+import ./traces { Milliseconds }
+
+pub data Range { least: Milliseconds, most: Milliseconds }
+
+// `added` and `locations` cover just the times that the leg added over the limit to a slow trace.
+pub data Delay { leg: Leg, added: Range, locations: List<Text>, healthy: Range? }
+
+data Sample { route: Size, measured: Measurement }
+
+// Returns each leg that adds more than `limit` to a slow trace.
+pub fn find(all: [Route], healths: [Health], limit: Milliseconds) -> List<Delay> {
+  require healths.size == all.size
+
+  healthy = samples(:healthy, all, healths).group_by(sample => sample.measured.leg)
+  samples(:slow, all, healths)
+    .filter(sample => sample.measured.added > limit)
+    .group_by(sample => sample.measured.leg)
+    .map((leg, over) => Delay {
+      leg,
+      added: range_of(over),
+      locations: Set.of(over.map(sample => all[sample.route].location)).keys().sorted(),
+      healthy: healthy.get(leg).map(usual => range_of(usual)),
+    })
+}
+
+fn samples(wanted: Health, all: [Route], healths: [Health]) -> List<Sample> {
+  var found = List<Sample>()
+  for number, route in all {
+    if healths[number] != wanted { continue }
+    found.append(legs.measure(route).map(measured => Sample { route: number, measured }))
+  }
+
+  found
+}
+
+fn range_of(group: [Sample]) -> Range {
+  times = group.map(sample => sample.measured.added)
+  (some(least), some(most)) = (times.min(), times.max()) else panic("a group has a sample")
+  Range { least, most }
+}
