@@ -4,7 +4,7 @@ import ./directory
 import ./sketches { Samples }
 import ./survey { Location, Survey }
 import ./suspects { Criteria }
-import ./traces
+import ./traces { Milliseconds }
 
 pub const networks = """
   address,router,owner
@@ -48,21 +48,38 @@ pub table Host   | address: Str           | title: Str      | owner: Str? | is_p
 // Only Linux's traceroute has a heading that names the destination.
 pub type Tool = linux(destination: Host) | bsd | mtr
 
-// One trace. A silent hop has no hosts, and hop n answers in n ms at best.
-pub data Run { tool: Tool, hops: List<List<Host>> }
+// One trace. A silent hop has no hosts. `times` has each host's best time, in microseconds. If it's
+// left out, hop n answers in n ms at best.
+pub data Run { tool: Tool, hops: List<List<Host>>, times: List<List<Int?>> = [] }
+
+// The best time that's recorded for each host of a hop. mtr only times the first.
+pub fn Run.times_at(self, index: Int) -> List<Int?> {
+  List.filled_by(@hops[index].size, rank => {
+    if @tool is :mtr and rank > 0 { return none }
+    if @times.is_empty() { return (index + 1) * 1000 }
+    @times[index][rank]
+  })
+}
 
 pub data Site { name: Text, runs: List<Run>, is_named_slow: Bool }
 
-// `limit` is the value of --slow-over, and `destinations` that of --destination.
-pub data Incident { sites: List<Site>, limit: Int? = none, destinations: List<Host> = [] }
+// `limit` is the value of --slow-over, `destinations` of --destination and `delay_limit`
+// of --delays.
+pub data Incident {
+  sites: List<Site>,
+  limit: Int? = none,
+  destinations: List<Host> = [],
+  delay_limit: Int? = none,
+}
 
 // A test's generated input. Samples have fewer routers, so they loop and conflict far more.
-pub type Recipe = seeded(u32) | sampled(Samples) | mostly_private(u32)
+pub type Recipe = seeded(u32) | sampled(Samples) | mostly_private(u32) | timed(u32)
 
 pub fn Recipe.incident(self) -> Incident {
   match self {
     :seeded(seed) => Incident(seed)
     :mostly_private(seed) => mostly_private(seed)
+    :timed(seed) => timed(seed)
     :sampled(samples) => Incident {
       sites: List.filled_by(samples.size, at => Site {
         name: "{at}",
@@ -132,6 +149,39 @@ pub fn mostly_private(seed: u32) -> Incident {
   Incident { sites, destinations: List.filled(rng.below(2), Host.private_server) }
 }
 
+// An incident for --delays. Times mostly rise along a trace, by a few amounts so that legs tie, but
+// some routers answer late or early, and some give no time.
+pub fn timed(seed: u32) -> Incident {
+  var rng = random.new(seed)
+  var incident = if seed % 4 == 0 { mostly_private(seed) } else { Incident(seed) }
+  incident.delay_limit = pick([0, 0, 1, 3, 10], edit rng)
+  incident.limit = incident.limit.map(limit => 4 * limit)
+  for edit site in incident.sites {
+    for edit run in site.runs { run.times = random_times(run.tool, run.hops, edit rng) }
+  }
+
+  incident
+}
+
+fn random_times(tool: Tool, hops: [List<Host>], edit rng: random.Rng) -> List<List<Int?>> {
+  var times = List<List<Int?>>(), usual = 0
+  for hosts in hops {
+    usual += pick([0, 1000, 1000, 1001, 3000, 4250, 10_000], edit rng)
+    times.push(hosts.map(_ => random_time(tool, usual, edit rng)))
+  }
+
+  times
+}
+
+fn random_time(tool: Tool, usual: Int, edit rng: random.Rng) -> Int? {
+  match rng.below(12) {
+    0 if tool is not :mtr => none
+    1 | 2 => usual + rng.below(40_000)
+    3 => usual / 2
+    else => usual
+  }
+}
+
 fn pick<T: Copy>(choices: [T], edit rng: random.Rng) -> T { choices[rng.below(choices.size)] }
 
 fn random_hop(edit rng: random.Rng, hosts: [Host] = Host.all) -> List<Host> {
@@ -166,10 +216,12 @@ pub fn Incident.survey(self) -> Survey {
     @destinations.map(host => traces.parse_address(host.address) else panic("that's an address"))
   locations =
     @sites.map(site => Location { name: site.name, traces: traces.parse(site.file(), given) })
-  Survey(locations, directory.parse(networks), Criteria {
-    slow_locations: @slow_names(),
-    limit: @limit.map(limit => traces.parse_time("{limit}") else panic("that's a time")),
-  })
+  Survey(
+    locations,
+    directory.parse(networks),
+    Criteria { slow_locations: @slow_names(), limit: @limit.map(limit => Milliseconds(limit)) },
+    @delay_limit.map(limit => Milliseconds(limit)),
+  )
 }
 
 pub fn Incident.slow_names(self) -> List<Text> {
@@ -185,13 +237,15 @@ pub fn Site.file(self) -> Text {
       :mtr => "Start: 2027-01-08T10:00:00+0000\nHOST: {@name} Loss% Snt Last Avg Best Wrst StDev"
     })
 
-    for index, hosts in run.hops { lines.push(hop_lines(run.tool, index + 1, hosts)) }
+    for index, hosts in run.hops {
+      lines.push(hop_lines(run.tool, index + 1, hosts, run.times_at(index)))
+    }
   }
 
   lines.join("\n")
 }
 
-fn hop_lines(tool: Tool, hop: Int, hosts: [Host]) -> Text {
+fn hop_lines(tool: Tool, hop: Int, hosts: [Host], times: [Int?]) -> Text {
   if hosts.is_empty() {
     // mtr may show an address even though every probe was lost.
     shown = if hop % 2 == 0 { Host.z.address } else { "???" }
@@ -202,13 +256,23 @@ fn hop_lines(tool: Tool, hop: Int, hosts: [Host]) -> Text {
     }
   }
 
-  probes = hosts.map(host => "r.example ({host.address})  90.5 ms * {hop}.000 ms  80 ms")
+  probes = List.filled_by(hosts.size, rank => {
+    answers = if times[rank] is some(best) {
+      "  900.5 ms * {Milliseconds.units(best)} ms  800 ms"
+    } else {
+      ""
+    }
+
+    "r.example ({hosts[rank].address}){answers}"
+  })
+
   match tool {
     :linux(_) => " {hop}  {probes.join(" ")}"
     :bsd => " {hop}  {probes.join("\n    ")}"
     :mtr => {
       further = hosts[1..].map(host => "\n    |  `|-- {host.address}").join("")
-      " {hop}.|-- {hosts[0].address} 0.0% 10 70.0 80.0 {hop}.0 90.5 0.1{further}"
+      best = Milliseconds.units(times[0] else panic("mtr times each row"))
+      " {hop}.|-- {hosts[0].address} 0.0% 10 700.0 800.0 {best} 900.5 0.1{further}"
     }
   }
 }

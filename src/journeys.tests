@@ -18,6 +18,10 @@ pub data Journey {
   // From the location on. A step has several stops if several routers answered its hop.
   steps: List<List<Stop>>,
   destinations: List<Stop>,
+  // The stops and the quickest answer of each hop, from the location on. Times are in microseconds.
+  hops: List<List<Stop>>,
+  times: List<Int?>,
+  time: Int?,  // from the destination
 }
 
 pub fn of(incident: Incident) -> List<Journey> {
@@ -62,17 +66,26 @@ fn journey(site: Site, at: Int, incident: Incident) -> Journey {
 
   wanted = Set.of(ends.map(host => router(host, "", ends))).keys()
 
-  // mtr only times the first router of a hop.
-  timed = run.hops.map(hosts => if run.tool is :mtr { copy hosts.first_items(1) } else { hosts })
-  time = timed
-    .find_where(hosts => hosts.any(host => wanted.has(router(host, site.name, ends))))
-    .map(index => index + 1)
+  var times: List<Int?> = [0], arrivals = List<Int>()
+  for index, hosts in run.hops {
+    times.push(run.times_at(index).filter_map(time => time).min())
+    for rank, recorded in run.times_at(index) {
+      if recorded is some(taken) and wanted.has(router(hosts[rank], site.name, ends)) {
+        arrivals.push(taken)
+      }
+    }
+  }
+
+  time = arrivals.min()
   Journey {
     name,
     site: site.name,
     health: health(site.is_named_slow, incident.limit, time),
     steps: with_gaps(hops, name),
     destinations: wanted.filter(stop => hops.any(stops => stops.has(stop))),
+    hops,
+    times,
+    time,
   }
 }
 
@@ -118,7 +131,7 @@ fn router(host: Host, context: Str, ends: [Host]) -> Stop {
 fn health(is_named_slow: Bool, limit: Int?, time: Int?) -> Text {
   match (is_named_slow, limit, time) {
     (true, _, _) => "slow"
-    (_, some(most), some(taken)) if taken > most => "slow"
+    (_, some(most), some(taken)) if taken > most * 1000 => "slow"
     (_, some(_), none) => "unmeasured"
     else => "healthy"
   }
