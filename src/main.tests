@@ -3,6 +3,7 @@ import random
 import server/scenarios { CommandResult, check_all_or_nothing, read_file, run_command, write_file }
 import ./incidents { Incident }
 import ./readings { Reading }
+import ./timings
 
 const warsaw: [u8] = embed "../example/warsaw.txt"
 const prague: [u8] = embed "../example/prague.txt"
@@ -36,24 +37,59 @@ test "prints or saves the same picture, whatever the order of the files" with sc
   })
 }
 
-test "the command draws what the other tests look at, from files and destinations in any order" (
-  seed: u32,
-) with scenarios {
-  incident = Incident(seed)
+// Writes the incident's files, and returns its arguments with files and destinations shuffled.
+fn write_incident(incident: Incident, seed: u32) -> Text {
   var arguments = incident.sites.map(site => "{site.name}.txt"), rng = random.new(seed)
   rng.shuffle(edit arguments)
   for name in incident.slow_names() { arguments.push("--slow {name}") }
   if incident.limit is some(limit) { arguments.push("--slow-over {limit}") }
+  if incident.delay_limit is some(limit) { arguments.push("--delays {limit}") }
 
   var addresses = incident.destinations.map(host => host.address)
   rng.shuffle(edit addresses)
   for some_of in addresses.chunks(2) { arguments.push("--destination {some_of.join(",")}") }
 
+  write_file("nets.csv", incidents.networks)
+  for site in incident.sites { write_file("{site.name}.txt", site.file()) }
+  "{arguments.join(" ")} -n nets.csv"
+}
+
+test "the command draws what the other tests look at, from files and destinations in any order" (
+  seed: u32,
+) with scenarios {
+  incident = Incident(seed)
   with_tool(() => {
-    write_file("nets.csv", incidents.networks)
-    for site in incident.sites { write_file("{site.name}.txt", site.file()) }
-    expect run_command("{arguments.join(" ")} -n nets.csv")
+    expect run_command(write_incident(incident, seed))
       == CommandResult { stdout: picture.svg(incident.survey()) }
+  })
+}
+
+test "the text and the picture give the same findings, from files in any order" (seed: u32)
+    with scenarios {
+  incident = incidents.timed(seed)
+  svg = picture.svg(incident.survey())
+  seen = Reading(svg)
+  expect seen.delays == timings.lines(incident)
+
+  var stretches =
+    seen.stretches.map(line => line.cut(' ')).map(((number, rest)) => "{number}. {rest else ""}")
+  if stretches.is_empty() { stretches.push("None.") }
+  with_tool(() => {
+    expect run_command("{write_incident(incident, seed)} --text -o out.svg") == CommandResult {
+      stdout: """
+        {seen.heading}
+        {seen.tally}
+
+        Stretches that slow locations have in common
+        {stretches.join("\n")}
+
+        Where the delay begins
+        {seen.delays.join("\n")}
+
+        """,
+    }
+
+    expect read_file("out.svg") == svg
   })
 }
 
@@ -303,6 +339,8 @@ test "--delays names the one leg that adds the time, and not a router that answe
   with_tool(() => {
     expect run_command("{write_transit_incident()} --text --delays 30 -o out.svg")
       == CommandResult { stdout: "{transit_findings}\nWhere the delay begins\n{transit_delay}\n" }
+    svg = read_file("out.svg") else panic("it was saved")
+    expect svg.contains(">{transit_delay}<")
   })
 }
 

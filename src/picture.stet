@@ -52,10 +52,13 @@ pub fn svg(known: Survey) -> Text {
   file.xml()
 }
 
-fn Page.add_paragraph(edit self, text: Str, indent: Int = 0) {
-  for line in wrapping.at_spaces(text, F64(@width - indent), part => F64(text_width(part, 12))) {
+// Lines after the first are indented by `hanging` more.
+fn Page.add_paragraph(edit self, text: Str, indent: Int = 0, hanging: Int = 0) {
+  room = F64(@width - indent - hanging)
+  for at, line in wrapping.at_spaces(text, room, part => F64(text_width(part, 12))) {
+    x = if at == 0 { indent } else { indent + hanging }
     @y += line_height
-    @parts.push("<text x=\"{indent}\" y=\"{@y}\">{line}</text>\n")
+    @parts.push("<text x=\"{x}\" y=\"{@y}\">{line}</text>\n")
   }
 }
 
@@ -126,6 +129,11 @@ fn Page.add_findings(edit self, known: Survey) {
     @y += 2
     @parts.push(badge(at + 1, 10, @y + line_height - 4))
     @add_paragraph(summary.stretch(known, stretch), indent: 28)
+  }
+
+  if summary.delay_lines(known) is some(lines) {
+    @add_subheading(summary.delays_title)
+    for line in lines { @add_paragraph(line, hanging: 28) }
   }
 
   if not known.parallels.is_empty() { @add_subheading("Parallel paths") }

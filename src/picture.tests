@@ -160,3 +160,19 @@ test "stretches that cross don't hide each other's numbers" {
   known = crossing_stretches(each(1..7), each(1..7))
   check_badges(known, Reading(svg(known)))
 }
+
+test "with --delays the list is always shown, between the stretches and the parallel paths" {
+  for (slow, first_line) in [([0, 1], "192.0.2.97 (Access) → "), ([2, 2], "None.")] {
+    known = sketch_survey(["a b|c z", "a b|c z"], slow, delay_limit: 0)
+    expect Reading(svg(known)).delays[0].starts_with(first_line)
+    expect not Reading(svg(known)).parallels.is_empty()
+    expect not svg(sketch_survey(["a b|c z", "a b|c z"], slow)).contains("delay")
+  }
+}
+
+test "a delay that's too long for the page runs on in indented lines" {
+  long = sketch_survey(List<Str>.filled(60, "a z"), List.filled_by(60, at => at), delay_limit: 0)
+  expect Reading(svg(long)).delays == summary.delay_lines(long)
+  expect svg(long).contains("adds 1 ms for 0, 1, 10, ")
+  expect not svg(long).lines().any(line => line.contains(" adds ") and line.contains(", 59, "))
+}

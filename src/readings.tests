@@ -41,6 +41,8 @@ pub data SeenTrace { tooltip: Text, color: Text, strokes: List<SeenStroke> }
 // All positions are measured from the diagram's top left.
 pub data Reading {
   page: Area,
+  heading: Text,
+  tally: Text,
   bands: List<SeenBand>,
   cards: List<SeenCard>,
   traces: List<SeenTrace>,
@@ -50,6 +52,7 @@ pub data Reading {
   tags: List<SeenMark>,
   // The list of stretches below the diagram, as in "1 a → b, used by …".
   stretches: List<Text>,
+  delays: List<Text>,
   parallels: List<Text>,
 }
 
@@ -66,7 +69,8 @@ pub fn Reading.new(svg: Str) -> Reading {
   shifts = svg.lines().filter(line => line.ends_with(`)">`)).map(translation)
   (left, top) = (shifts.sum(shift => shift.0), shifts.sum(shift => shift.1))
   (diagram, findings) = svg.cut_text(`<text class="title" y=`)
-  (stretches, parallels) = (findings else "").cut_text("Parallel paths")
+  (lists, parallels) = (findings else "").cut_text("Parallel paths")
+  (stretches, delays) = lists.cut_text("Where the delay begins")
 
   Reading {
     page: Area {
@@ -75,6 +79,8 @@ pub fn Reading.new(svg: Str) -> Reading {
       right: attribute(svg, "width") - left,
       bottom: attribute(svg, "height") - top,
     },
+    heading: words_of(svg, "heading"),
+    tally: texts(between(svg, `<text class="heading"`, "<g "))[2..].join(" "),
     bands: elements(svg, `<g class="band"`).map(band => SeenBand {
       owner: words_of(band, "owner"),
       area: rectangle(band),
@@ -83,6 +89,7 @@ pub fn Reading.new(svg: Str) -> Reading {
     badges: elements(diagram, `<g class="badge"`).map(badge),
     tags: elements(diagram, `<g class="tag"`).map(tag),
     parallels: texts(parallels else ""),
+    delays: paragraphs(delays else ""),
     stretches: stretches.split_text(`<g class="badge">`)
       .list()[1..]
       .map(item => texts(item).join(" ")),
@@ -175,6 +182,21 @@ fn words_of(group: Str, class: Str) -> Text {
 
 fn texts(markup: Str) -> List<Text> {
   markup.split('>').map(piece => "{piece.cut('<').0.trim()}").filter(text => not text.is_empty())
+}
+
+// An indented line carries on the one above it.
+fn paragraphs(markup: Str) -> List<Text> {
+  var found = List<Text>()
+  for line in markup.lines().filter(line => line.starts_with("<text x=")) {
+    words = between(line, ">", "<")
+    if attribute(line, "x") == 0 {
+      found.push(words)
+    } else {
+      found[found.size - 1].add(" {words}")
+    }
+  }
+
+  found
 }
 
 fn rectangle(group: Str) -> Area {

@@ -4,7 +4,7 @@ import ./directory
 import ./routes { Place, Route }
 import ./survey { Location, Survey }
 import ./suspects { Criteria }
-import ./traces
+import ./traces { Milliseconds }
 
 pub fn address(letter: Str) -> Text { "192.0.2.{Int(letter[0])}" }
 
@@ -76,15 +76,22 @@ pub const sample_owners = """
   """
 
 // The locations are named 0, 1, 2 and so on, and `slow` lists those that are slow.
-pub fn sketch_survey(sketches: [Str], slow: [Int] = []) -> Survey {
+pub fn sketch_survey(
+  sketches: [Str],
+  slow: [Int] = [],
+  delay_limit: Milliseconds? = none,
+) -> Survey {
   locations = List.filled_by(sketches.size, at => Location {
     name: "{at}",
     traces: traces.parse(printed(sketches[at])),
   })
 
-  Survey(locations, directory.parse(sample_owners), Criteria {
-    slow_locations: slow.map(at => "{at}"),
-  })
+  Survey(
+    locations,
+    directory.parse(sample_owners),
+    Criteria { slow_locations: slow.map(at => "{at}") },
+    delay_limit,
+  )
 }
 
 pub fn sample_survey(samples: [Sample]) -> Survey {
