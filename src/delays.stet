@@ -1,5 +1,6 @@
 // Finds the legs at which slow traces lose time.
 import ./legs { Leg, Measurement }
+import ./network { Network }
 import ./routes { Route }
 import ./suspects { Health }
 import ./traces { Milliseconds }
@@ -7,12 +8,18 @@ import ./traces { Milliseconds }
 pub data Range { least: Milliseconds, most: Milliseconds }
 
 // `added` and `locations` cover just the times that the leg added over the limit to a slow trace.
-pub data Delay { leg: Leg, added: Range, locations: List<Text>, healthy: Range? }
+pub data Delay {
+  leg: Leg,
+  added: Range,
+  locations: List<Text>,
+  healthy: Range?,
+  link: Int,  // where its tag goes
+}
 
 data Sample { route: Size, measured: Measurement }
 
 // Returns each leg that adds more than `limit` to a slow trace.
-pub fn find(all: [Route], healths: [Health], limit: Milliseconds) -> List<Delay> {
+pub fn find(merged: Network, all: [Route], healths: [Health], limit: Milliseconds) -> List<Delay> {
   require healths.size == all.size
 
   healthy = samples(:healthy, all, healths).group_by(sample => sample.measured.leg)
@@ -24,6 +31,7 @@ pub fn find(all: [Route], healths: [Health], limit: Milliseconds) -> List<Delay>
       added: range_of(over),
       locations: Set.of(over.map(sample => all[sample.route].location)).keys().sorted(),
       healthy: healthy.get(leg).map(usual => range_of(usual)),
+      link: last_link(merged, over[0]),
     })
 }
 
@@ -35,6 +43,18 @@ fn samples(wanted: Health, all: [Route], healths: [Health]) -> List<Sample> {
   }
 
   found
+}
+
+// A link to the end of the sample's leg, which leaves its gap if it has one. Of several, the one
+// with the fewest routes says the least about other traces.
+fn last_link(merged: Network, sample: Sample) -> Int {
+  path = merged.paths[sample.route]
+  end = sample.measured.step
+  path[end - 1]
+      .flat_map(node => merged.outgoing[node])
+      .filter(link => path[end].has(merged.links[link].to))
+      .min_by(link => merged.links[link].routes.size)
+    else panic("a route's steps are linked")
 }
 
 fn range_of(group: [Sample]) -> Range {

@@ -97,7 +97,7 @@ fn draw_traces(known: Survey, all: [Strand]) -> List<Html> {
   parts
 }
 
-fn rectangle(box: Box, radius: Int) -> Html {
+pub fn rectangle(box: Box, radius: Int) -> Html {
   """
     <rect x="{box.left}" y="{box.top}" width="{box.right - box.left}" height="{box.bottom - box.top}" rx="{radius}"/>
     """
@@ -113,7 +113,9 @@ fn line(course: [Level]) -> Text {
       middle = (from.right + to.left) / 2
       if from.right != from.left { data.add(" L{from.right},{from.y}") }
       data.add(" C{middle},{from.y} {middle},{to.y} {to.left},{to.y}")
-    } else if at == course.size - 1 {
+    }
+
+    if at == course.size - 1 and (from.y == to.y or to.left != to.right) {
       data.add(" L{to.right},{to.y}")
     }
   }

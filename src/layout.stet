@@ -1,4 +1,4 @@
-// Works out where each card, band and link goes, in pixels from the diagram's top left.
+// Works out where each card, band, link and tag goes, in pixels from the diagram's top left.
 import unicode
 import ./cards { Card }
 import ./columns { Columns }
@@ -14,6 +14,8 @@ pub data Level { left: Int, right: Int, y: Int }
 
 pub data Band { owner: Text, box: Box }
 
+pub data DelayTag { text: Text, box: Box }
+
 pub data Layout {
   width: Int,
   height: Int,
@@ -21,6 +23,7 @@ pub data Layout {
   bands: List<Band>,
   // For each link, the course of the middle of its bundle, which has a strand for each route.
   courses: List<List<Level>>,
+  delay_tags: List<DelayTag>,
 }
 
 pub const strand_pitch = 5
@@ -36,6 +39,10 @@ const band_margin = 12
 const min_gutter = 48
 const max_gutter = 240
 
+// Bundles are further apart than this, so tags on different links can't overlap.
+const tag_height = strand_pitch + bundle_spacing - 1
+pub const tag_inset = 4
+
 // All measured text is in a monospace font, whose characters are at most 0.61 of its size wide.
 pub fn text_width(text: Str, font_size: Int) -> Int {
   (unicode.display_width(text) * font_size * 61).ceil_div(100)
@@ -48,7 +55,10 @@ pub fn arrange(known: Survey, faces: [Card]) -> Layout {
   card_extents = List.filled_by(faces.size, node => card_extent(merged, node))
   placed =
     rows.place(merged, laid, laid.untangle(merged, grid), track_extents(merged, laid, card_extents))
-  spans = column_spans(column_widths(grid, faces), gutter_widths(merged, grid, laid, placed))
+  labels = delay_labels(known)
+  lanes = lane_widths(merged, grid, labels)
+  spans = column_spans(column_widths(grid, faces), lanes, gutter_widths(merged, grid, laid, placed))
+  courses = link_courses(merged, grid, laid, placed, spans, lanes)
 
   Layout {
     width: spans[spans.size - 1].1 + band_margin,
@@ -67,7 +77,8 @@ pub fn arrange(known: Survey, faces: [Card]) -> Layout {
         box: Box { left, right: spans[band.last_column].1 + band_margin, top, bottom },
       }
     }),
-    courses: link_courses(merged, grid, laid, placed, spans),
+    delay_tags: delay_tags(labels, courses),
+    courses,
   }
 }
 
@@ -110,7 +121,54 @@ fn column_widths(grid: Columns, faces: [Card]) -> List<Int> {
   widths
 }
 
-// The space to the right of each column. A steep link gets more, so that its strands stay apart.
+// The words of the tags on each link that has any.
+type Labels = Map<Int, List<Text>>
+
+fn delay_labels(known: Survey) -> Labels {
+  var labels: Labels = Map()
+  for delay in known.delays else [] {
+    labels.get_or_insert(delay.link, []).push("+{cards.figure(delay.added.least)} ms")
+  }
+
+  labels
+}
+
+// A tag that's centered on the height `y`.
+pub fn delay_tag(text: Str, left: Int, y: Int) -> DelayTag {
+  right = left + tag_width(text)
+  DelayTag { text, box: Box { left, right, top: y - tag_height / 2, bottom: y + tag_height / 2 } }
+}
+
+fn tag_width(text: Str) -> Int { text_width(text, 10) + 2 * tag_inset }
+
+// The room for tags just to the right of each column. Links stay level across this lane, and only
+// curve in the gutter beyond it, which is where the stretches' numbers go.
+fn lane_widths(merged: Network, grid: Columns, labels: Labels) -> List<Int> {
+  var widths = List.filled(grid.count, 0)
+  for link, texts in labels {
+    edit width = widths[grid.of_node[merged.links[link].from]]
+    width = max(width, band_margin + texts.sum(text => tag_inset + tag_width(text)))
+  }
+
+  widths
+}
+
+// A link's tags stand in a row on it, beyond the edge of any band that it leaves.
+fn delay_tags(labels: Labels, courses: [List<Level>]) -> List<DelayTag> {
+  var tags = List<DelayTag>()
+  for link, texts in labels {
+    start = courses[link][0]
+    var left = start.left + band_margin
+    for text in texts {
+      tags.push(delay_tag(text, left + tag_inset, start.y))
+      left += tag_inset + tag_width(text)
+    }
+  }
+
+  tags
+}
+
+// The space to the right of each lane. A steep link gets more, so that its strands stay apart.
 fn gutter_widths(merged: Network, grid: Columns, laid: Tracks, placed: Rows) -> List<Int> {
   var widths = List.filled(grid.count, min_gutter)
   for link, via in laid.of_link {
@@ -125,11 +183,11 @@ fn gutter_widths(merged: Network, grid: Columns, laid: Tracks, placed: Rows) -> 
 }
 
 // The left and the right of each column.
-fn column_spans(widths: [Int], gutters: [Int]) -> List<(Int, Int)> {
+fn column_spans(widths: [Int], lanes: [Int], gutters: [Int]) -> List<(Int, Int)> {
   var spans = List<(Int, Int)>(), left = 0
   for column, width in widths {
     spans.push((left, left + width))
-    left += width + gutters[column]
+    left += width + lanes[column] + gutters[column]
   }
 
   spans
@@ -141,14 +199,16 @@ fn link_courses(
   laid: Tracks,
   placed: Rows,
   spans: [(Int, Int)],
+  lanes: [Int],
 ) -> List<List<Level>> {
   var courses = List.filled_by(merged.links.size, link => {
     via = laid.of_link[link]
     List.filled_by(via.size, at => {
-      (left, right) = spans[grid.of_node[merged.links[link].from] + at]
+      column = grid.of_node[merged.links[link].from] + at
+      (left, right) = spans[column]
       Level {
         left: if at == 0 { right } else { left },
-        right: if at == via.size - 1 { left } else { right },
+        right: if at == via.size - 1 { left } else { right + lanes[column] },
         y: placed.of_track[via[at]],
       }
     })

@@ -341,6 +341,16 @@ test "--delays names the one leg that adds the time, and not a router that answe
       == CommandResult { stdout: "{transit_findings}\nWhere the delay begins\n{transit_delay}\n" }
     svg = read_file("out.svg") else panic("it was saved")
     expect svg.contains(">{transit_delay}<")
+
+    seen = Reading(svg)
+    [fra, ams] = ["fra", "ams"].map(
+      title => seen.cards.first_where(card => card.title == title)?.area
+        else panic("{title} is missing")
+    ) else panic("there are two")
+    expect seen.delay_tags is [tag]
+      and tag.text == "+110 ms"
+      and fra.right < tag.area.left
+      and tag.area.right < ams.left
   })
 }
 

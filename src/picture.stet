@@ -3,11 +3,12 @@ import markup
 import unicode/wrapping
 import ./cards
 import ./diagram
-import ./layout { Layout, text_width }
+import ./layout { DelayTag, Layout, tag_inset, text_width }
 import ./summary
 import ./survey { Survey }
 
 const style: Html = embed "style.html"
+const delay_style: Html = embed "delay_style.html"
 const margin = 28
 const min_width = 860
 const line_height = 20
@@ -28,12 +29,12 @@ pub fn svg(known: Survey) -> Text {
   page.parts.push("<text class=\"heading\" y=\"{page.y}\">{heading}</text>\n")
   page.y += 4
   page.add_paragraph(summary.tally(known))
-  page.add_key()
+  page.add_key(known)
 
   page.y += margin
   page.parts.push("""
     <g transform="translate(0 {page.y})">
-    {diagram.draw(known, faces, drawn)}{stretch_badges(known, drawn)}{parallel_tags(known, drawn)}</g>
+    {diagram.draw(known, faces, drawn)}{stretch_badges(known, drawn)}{parallel_tags(known, drawn)}{drawn.delay_tags.map(draw_delay_tag)}</g>
 
     """)
   page.y += drawn.height
@@ -41,9 +42,10 @@ pub fn svg(known: Survey) -> Text {
 
   width = page.width + 2 * margin
   height = page.y + 2 * margin
+  styles: List<Html> = if known.delays is none { [style] } else { [style, delay_style] }
   file: Html = """
     <svg xmlns="http://www.w3.org/2000/svg" width="{width}" height="{height}" viewBox="0 0 {width} {height}">
-    {style}<rect width="{width}" height="{height}" fill="#fff"/>
+    {styles}<rect width="{width}" height="{height}" fill="#fff"/>
     <g transform="translate({margin} {margin})">
     {page.parts}</g>
     </svg>
@@ -80,11 +82,11 @@ fn Page.add_subheading(edit self, text: Str) {
   @parts.push("<text class=\"title\" y=\"{@y}\">{text}</text>\n")
 }
 
-fn Page.add_key(edit self) {
+fn Page.add_key(edit self, known: Survey) {
   slow = diagram.trace_color(:slow, 0)
   healthy = diagram.trace_color(:healthy, 0)
   gray = diagram.trace_color(:unmeasured, 1)
-  entries: List<(Html, Str)> = [
+  var entries: List<(Html, Str)> = [
     (sample_line("direct", slow), "slow trace"),
     (sample_line("direct", healthy), "healthy trace"),
     (sample_line("silent", gray), "silent hops"),
@@ -92,6 +94,10 @@ fn Page.add_key(edit self) {
     (sample_highlight("suspect"), "used by one slow location and no healthy trace"),
     (sample_highlight("suspect shared"), "used by several, and no healthy trace"),
   ]
+  if known.delays is not none {
+    sample = draw_delay_tag(layout.delay_tag("+ms", 2, -4))
+    entries.push((sample, "delay added here: the least that's listed below"))
+  }
 
   var x = 0
   @y += line_height + 4
@@ -191,4 +197,12 @@ fn parallel_tags(known: Survey, drawn: Layout) -> List<Html> {
       """
     tag
   })
+}
+
+fn draw_delay_tag(tag: DelayTag) -> Html {
+  box = tag.box
+  """
+    <g class="delay">{diagram.rectangle(box, 4)}<text x="{box.left + tag_inset}" y="{box.bottom - 2}">{tag.text}</text></g>
+
+    """
 }

@@ -1,8 +1,10 @@
 import graph
 import ./incidents { Incident, Recipe, Site }
 import ./journeys { Stop }
-import ./readings { Area, Reading, SeenLink }
+import ./readings { Area, Reading, SeenLink, SeenMark }
 import ./sketches { sketch_survey }
+import ./timings { Stage }
+import ./traces { Milliseconds }
 
 test "a shared stretch has its number in the diagram and in the findings" {
   text = svg(sketch_survey(["a b z", "a b z", "b z"], slow: [0, 1]))
@@ -147,13 +149,21 @@ test "each parallel is listed by its ends, and just those cards are tagged" (rec
 }
 
 // Two slow locations take each link from one of some routers to one of the next.
-fn crossing_stretches(left_count: Int, right_count: Int) -> Survey {
+fn crossing_stretches(
+  left_count: Int,
+  right_count: Int,
+  delay_limit: Milliseconds? = none,
+) -> Survey {
   var sketches = List<Text>()
   for from in "efghij".bytes[..left_count] {
     for to in "klmnop".bytes[..right_count] { sketches.grow_by(2, "{Char(from)} {Char(to)} z") }
   }
 
-  sketch_survey(sketches.map(sketch => sketch[..]), slow: List.filled_by(sketches.size, at => at))
+  sketch_survey(
+    sketches.map(sketch => sketch[..]),
+    slow: List.filled_by(sketches.size, at => at),
+    delay_limit: delay_limit,
+  )
 }
 
 test "stretches that cross don't hide each other's numbers" {
@@ -175,4 +185,85 @@ test "a delay that's too long for the page runs on in indented lines" {
   expect Reading(svg(long)).delays == summary.delay_lines(long)
   expect svg(long).contains("adds 1 ms for 0, 1, 10, ")
   expect not svg(long).lines().any(line => line.contains(" adds ") and line.contains(", 59, "))
+}
+
+// The one link that a tag lies on.
+fn link_under(seen: Reading, tag: SeenMark) -> SeenLink {
+  strokes = seen.traces.flat_map(trace => trace.strokes).filter(stroke => stroke.passes(tag.area))
+  [link] = Set.of(strokes.map(stroke => stroke.link)).keys()
+    else panic("{tag.text} isn't on just one link")
+  link
+}
+
+// Whether a link is part of the leg. A direct link is never part of one that crosses silence.
+fn is_part_of(stage: Stage, link: SeenLink, stops: [Stop], all: [SeenLink]) -> Bool {
+  (from, to) = (stops[link.0], stops[link.1])
+  if stage.silent_hops == 0 { return stage.from.has(from) and stage.to.has(to) }
+  from.is_gap
+    and from.title.starts_with("{stage.silent_hops} silent")
+    and Set.of(all.filter(other => other.1 == link.0).map(other => stops[other.0]))
+      == Set.of(stage.from)
+    and Set.of(all.filter(other => other.0 == link.0).map(other => stops[other.1]))
+      == Set.of(stage.to)
+}
+
+test "each listed leg has one tag with its least delay, on one of its links" (seed: u32) {
+  incident = incidents.timed(seed)
+  seen = Reading(svg(incident.survey()))
+  stops = seen.follow(journeys.of(incident))
+  links = seen.links()
+  findings = timings.findings(incident)
+  expect seen.delay_tags.map(tag => tag.text).sorted() == findings.map(one => one.tag).sorted()
+
+  placed = seen.delay_tags.map(tag => (tag.text, link_under(seen, tag)))
+  for one in findings {
+    expect placed.any(
+      ((text, link)) => text == one.tag and is_part_of(one.stage, link, stops, links)
+    )
+  }
+
+  for (text, link) in placed {
+    expect findings.any(one => text == one.tag and is_part_of(one.stage, link, stops, links))
+  }
+}
+
+// Each delay's tag is on the page, and clear of the cards, the owners' names and the other marks.
+fn check_delay_tags(seen: Reading) {
+  for at, tag in seen.delay_tags {
+    expect seen.page.holds(tag.area) and tag.area.right - tag.area.left >= 6 * tag.text.size
+    expect not seen.cards.any(card => card.area.overlaps(tag.area))
+    expect not seen.bands.any(band => band.label.overlaps(tag.area))
+    for other in seen.badges + seen.tags + seen.delay_tags[..at] {
+      expect not other.area.overlaps(tag.area)
+    }
+  }
+}
+
+test "a delay's tag hides nothing, and the highlights and stretches stay as they were" (seed: u32) {
+  incident = incidents.timed(seed)
+  seen = Reading(svg(incident.survey()))
+  check_delay_tags(seen)
+
+  plain = Reading(svg(Incident { ..incident, delay_limit: none }.survey()))
+  expect seen.tally == plain.tally and seen.stretches == plain.stretches
+  expect seen.highlights == plain.highlights and seen.deep_highlights == plain.deep_highlights
+}
+
+test "even where many stretches cross, a delay's tag hides nothing" {
+  known = crossing_stretches(each(1, 3, 6), each(1, 3, 6), delay_limit: 0)
+  seen = Reading(svg(known))
+  expect seen.delay_tags.size == seen.delays.size
+  check_delay_tags(seen)
+  check_badges(known, seen)
+}
+
+test "of a leg's links, its tag takes the one with the fewest traces" {
+  seen = Reading(svg(sketch_survey(["a b|c z", "a b z"], slow: [0], delay_limit: 0)))
+  tagged = seen.delay_tags.map(tag => link_under(seen, tag))
+  expect tagged.count(link => seen.cards[link.1].title == "192.0.2.99") == 1
+}
+
+test "the legend explains the tags" {
+  legend = svg(sketch_survey(["a z"], delay_limit: 0)).cut_text(`<g class="card `).0
+  expect legend.contains(">+ms<") and legend.contains("delay added here")
 }

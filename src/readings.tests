@@ -50,6 +50,7 @@ pub data Reading {
   deep_highlights: List<SeenLink>,
   badges: List<SeenMark>,
   tags: List<SeenMark>,
+  delay_tags: List<SeenMark>,
   // The list of stretches below the diagram, as in "1 a → b, used by …".
   stretches: List<Text>,
   delays: List<Text>,
@@ -88,6 +89,9 @@ pub fn Reading.new(svg: Str) -> Reading {
     }),
     badges: elements(diagram, `<g class="badge"`).map(badge),
     tags: elements(diagram, `<g class="tag"`).map(tag),
+    // The legend's sample comes before the cards.
+    delay_tags: elements(diagram.cut_text(`<g class="card `).1 else "", `<g class="delay"`)
+      .map(group => mark(group, rectangle(group))),
     parallels: texts(parallels else ""),
     delays: paragraphs(delays else ""),
     stretches: stretches.split_text(`<g class="badge">`)

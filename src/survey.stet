@@ -106,7 +106,7 @@ pub fn Survey.new(
     directory: listed,
     suspects: suspects.find(merged, all, healths),
     parallels: parallels.find(merged),
-    delays: delay_limit.map(limit => delays.find(all, healths, limit)),
+    delays: delay_limit.map(limit => delays.find(merged, all, healths, limit)),
     routes: all,
     healths,
     network: merged,
