@@ -41,7 +41,8 @@ for location, name in enumerate(files):
     with open(name, "w") as file:
         print("traceroute to origin (203.0.113.80), 30 hops max", file=file)
         for number, hop in enumerate(hops, 1):
-            print(number, " ".join(f"{address} {time} ms" for address in hop) or "* * *", file=file)
+            taken = f"{time * number / len(hops):.3f}"
+            print(number, " ".join(f"{address} {taken} ms" for address in hop) or "* * *", file=file)
 
 with open("networks.csv", "w") as file:
     print("address,owner", *(f"{net},{owner}" for net, owner in owners.items()), sep="\n", file=file)
@@ -56,3 +57,13 @@ assert "suspect shared" in classes
 
 # The layout mustn't drift apart as it grows.
 assert int(picture.get("height")) < 1000 + 200 * location_count, picture.get("height")
+
+# With no limit to speak of, nearly every leg of a slow trace is listed and tagged.
+command = [os.environ["PROGRAM"], *files, *options, "--delays", "0", "--text"]
+text = subprocess.run(command, timeout=60, check=True, capture_output=True, encoding="utf-8").stdout
+listed = text.split("Where the delay begins\n")[1].splitlines()
+picture = ElementTree.parse("out.svg").getroot()
+tags = [element for element in picture.iter() if element.get("class") == "delay"]
+assert len(listed) > location_count // 50
+assert len(tags) == len(listed) + 1  # The legend has one too.
+assert " ".join(listed) in " ".join(" ".join(picture.itertext()).split())

@@ -42,3 +42,10 @@ done
 cp ams.txt copy.txt
 cat ams.txt | expect_exit 0 "$PROGRAM" ams.txt copy.txt /dev/stdin
 expect_text out 'Routes from 3 locations'
+
+# If the findings can't be printed, the run fails.
+expect_exit 0 "$PROGRAM" ams.txt --slow ams --delays 5 --text
+expect_text out '192.0.2.1 → 1 silent hop → 192.0.2.3 adds 8 ms for ams'
+if [ -e /dev/full ]; then
+  expect_exit 3 sh -c '"$PROGRAM" ams.txt --text > /dev/full'
+fi
