@@ -21,6 +21,7 @@ data Sample { route: Size, measured: Measurement }
 // Returns each leg that adds more than `limit` to a slow trace.
 pub fn find(merged: Network, all: [Route], healths: [Health], limit: Milliseconds) -> List<Delay> {
   require healths.size == all.size
+  proved require every route in all { routes.is_well_formed(route.steps) }
 
   healthy = samples(:healthy, all, healths).group_by(sample => sample.measured.leg)
   samples(:slow, all, healths)
@@ -36,6 +37,8 @@ pub fn find(merged: Network, all: [Route], healths: [Health], limit: Millisecond
 }
 
 fn samples(wanted: Health, all: [Route], healths: [Health]) -> List<Sample> {
+  proved require every route in all { routes.is_well_formed(route.steps) }
+
   var found = List<Sample>()
   for number, route in all {
     if healths[number] != wanted { continue }

@@ -1,5 +1,5 @@
 // Measures how much time each leg of a route adds.
-import ./routes { Place, Route }
+import ./routes { Place, Route, Sighting, Step, is_answered }
 import ./traces { Milliseconds }
 
 // From the location or a hop that answered, to the next hop that answered.
@@ -8,10 +8,97 @@ pub data Leg { from: List<Place>, silent_hops: Int, to: List<Place> }
 // One time that a route passed a leg. `step` is the number of the step at which the leg ends.
 pub data Measurement { leg: Leg, step: Size, added: Milliseconds }
 
+// An answer that limits a hop's lasting time: its own, a later hop's or the destination's.
+spec fn limits(seen: Sighting, hop: Int, route: Route) -> Bool {
+  (route.sightings.has(seen) and seen.hop >= hop) or route.arrivals.has(seen)
+}
+
+// Whether the hop has a time, and a later hop or the destination has one to confirm it.
+spec fn is_confirmed(hop: Int, route: Route) -> Bool {
+  (any seen in route.sightings { seen.hop == hop and seen.reply.time is not none })
+    and ((any seen in route.sightings { seen.hop > hop and seen.reply.time is not none })
+      or any seen in route.arrivals { seen.reply.time is not none })
+}
+
+// The last step before `end` that answered.
+spec fn start_of(end: Int, route: Route) -> Step {
+  require routes.is_well_formed(route.steps), 1 <= end < route.steps.size
+
+  if is_answered(route.steps[end - 1]) { route.steps[end - 1] } else { route.steps[end - 2] }
+}
+
+// Rule 11: the leg has the routers on each side of any gap before `end`, and that gap's length.
+pub spec fn is_leg_to(end: Int, leg: Leg, steps: [Step]) -> Bool {
+  1 <= end < steps.size
+    and is_answered(steps[end])
+    and leg.to == steps[end].places
+    and if is_answered(steps[end - 1]) {
+      leg.silent_hops == 0 and leg.from == steps[end - 1].places
+    } else {
+      end >= 2
+        and steps[end - 1].places is [:gap(gap)]
+        and leg.silent_hops == gap.length > 0
+        and leg.from == steps[end - 2].places
+    }
+}
+
+spec fn is_measured_rightly(one: Measurement, route: Route) -> Bool {
+  require routes.is_well_formed(route.steps)
+
+  is_leg_to(one.step, one.leg, route.steps)
+    and lasting_time(route, start_of(one.step, route).hop) is some(before)
+    and lasting_time(route, route.steps[one.step].hop) is some(after)
+    and one.added.units == after.units - before.units
+}
+
+spec fn total_up_to(hop: Int, measured: [Measurement], route: Route) -> Int {
+  measured.sum(one => if (route.steps.get(one.step)?.hop else 0) <= hop {
+    one.added.units
+  } else {
+    0
+  })
+}
+
 // Returns the route's legs in order, apart from those that can't be measured.
 pub fn measure(route: Route) -> List<Measurement> {
+  proved require routes.is_well_formed(route.steps)
+
+  // Just the legs whose ends both have a lasting time are measured, each once.
+  claim every one in result { is_measured_rightly(one, route) }
+  claim every at in 1..result.size { result[at - 1].step < result[at].step }
+  claim every end in 1..route.steps.size {
+    if is_answered(route.steps[end])
+        and lasting_time(route, start_of(end, route).hop) is not none
+        and lasting_time(route, route.steps[end].hop) is not none {
+      any one in result { one.step == end }
+    }
+  }
+
+  // Rule 10: a router that's merely slow to answer is never blamed.
+  claim every one in result { one.added >= 0 }
+  claim every seen in route.sightings {
+    if seen.reply.time is some(time) { total_up_to(seen.hop, result, route) <= time.units }
+  }
+
+  claim every arrival in route.arrivals {
+    if arrival.reply.time is some(time) { result.sum(one => one.added.units) <= time.units }
+  }
+
   var measured = List<Measurement>(), start: Size = 0
   for end in 1..route.steps.size {
+    invariant start == if is_answered(route.steps[end - 1]) { end - 1 } else { end - 2 }
+    invariant if start == 0 { measured.is_empty() }
+    invariant every one in measured { one.added >= 0 }
+    invariant every seen: Sighting {
+      if limits(seen, route.steps[start].hop, route) and seen.reply.time is some(time) {
+        measured.sum(one => one.added.units) <= time.units
+      }
+    }
+
+    invariant every seen in route.sightings {
+      if seen.reply.time is some(time) { total_up_to(seen.hop, measured, route) <= time.units }
+    }
+
     from = route.steps[start]
     to = route.steps[end]
     if to.places[0].is_silent() { continue }
@@ -30,6 +117,17 @@ pub fn measure(route: Route) -> List<Measurement> {
 // A busy router answers late, so a hop's time only counts as far as the later answers bear it out.
 // Returns none if the hop has no time, or if neither a later hop nor the destination has one.
 fn lasting_time(route: Route, hop: Int) -> Milliseconds? {
+  claim (result is not none) == (hop == 0 or is_confirmed(hop, route))
+  claim if hop == 0 { result == 0 }
+  claim if hop != 0 and result is some(least) {
+    (any seen in route.sightings + route.arrivals {
+      limits(seen, hop, route) and seen.reply.time == least
+    })
+      and every seen: Sighting {
+        if limits(seen, hop, route) and seen.reply.time is some(time) { least <= time }
+      }
+  }
+
   if hop == 0 { return 0 }
   own = try quickest_answer(route, other => other == hop)
   later = quickest_answer(route, other => other > hop)

@@ -70,7 +70,7 @@ spec fn is_destination(address: Addr, trace: Trace, directory: Directory) -> Boo
 
 // `number` has to be different for each route in a picture.
 pub fn Route.new(number: Int, location: Str, trace: Trace, directory: Directory) -> Route {
-  claim result.location == location
+  claim result.location == location and is_well_formed(result.steps)
   claim covers(result.steps, number, points_by_hop(location, trace, directory))
 
   // Traces converge: a destination is never a different router at each location.
@@ -310,6 +310,30 @@ pub spec fn covers(steps: [Step], route: Int, hops: [List<Point>]) -> Bool {
     and (every at in 1..steps.size { steps[at].hop == steps[at - 1].hop + steps[at - 1].length })
     and steps[steps.size - 1].hop + steps[steps.size - 1].length == hops.size
     and every step in steps { is_faithful(step, route, hops) }
+}
+
+// Whether the step is a hop at which a router answered, or the location.
+pub spec fn is_answered(step: Step) -> Bool {
+  step.length == 1 and every place in step.places { place is :known(_) }
+}
+
+// What `covers` says of the steps alone: they're in order, and a gap lies between two answers.
+pub spec fn is_well_formed(steps: [Step]) -> Bool {
+  not steps.is_empty()
+    and steps[0].hop == 0
+    and is_answered(steps[0])
+    and every at in 1..steps.size {
+      steps[at].hop == steps[at - 1].hop + steps[at - 1].length
+        and steps[at].length > 0
+        and (is_answered(steps[at])
+          or (is_answered(steps[at - 1])
+            and steps[at].places.size == 1
+            and match steps[at].places[0] {
+              :known(_) => false
+              :gap(gap) => gap.length == steps[at].length
+              :lost(_, _) => at == steps.size - 1
+            }))
+    }
 }
 
 // Makes a step of each hop that answered, and one of each stretch of silent hops.

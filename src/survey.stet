@@ -115,6 +115,7 @@ pub fn Survey.new(
 
 fn routes_of(locations: [Location], listed: Directory) -> List<Route> {
   claim are_routes_of(result, locations, listed)
+  claim every route in result { routes.is_well_formed(route.steps) }
 
   // They're sorted so that the picture doesn't depend on the order in which files were named.
   sorted = locations.sorted_by(location => location.name[..])

@@ -2,9 +2,10 @@
 import addr { Addr }
 
 pub type Milliseconds = Decimal(3)
+pub type RoundTrip = Milliseconds where it >= 0
 
 // A router that answered a hop, with the quickest of its answers.
-pub data Reply { address: Addr, host: Text? = none, time: Milliseconds? = none }
+pub data Reply { address: Addr, host: Text? = none, time: RoundTrip? = none }
 
 pub data Trace {
   // The destination in its heading, or else those that the user gave. It's empty if nobody says.
@@ -155,7 +156,7 @@ fn Trace.add_mtr_line(edit self, words: [Str], columns: [Text]) {
   (reply, word_count) = parse_responder(row) else fail Problem.bad_mtr_row
   cells = row[word_count..]
   if cells.size != columns.size { fail Problem.bad_mtr_row }
-  var time: Milliseconds? = none
+  var time: RoundTrip? = none
   if columns.find("Best") is some(best) {
     time = parse_time(cells[best]) else fail Problem.bad_mtr_row
   }
@@ -246,7 +247,4 @@ pub fn parse_address(word: Str) -> Addr? {
   address.unmapped()
 }
 
-pub fn parse_time(word: Str) -> Milliseconds? {
-  time = try Milliseconds.read(word)
-  if time < 0 { none } else { time }
-}
+pub fn parse_time(word: Str) -> RoundTrip? { RoundTrip.of(try Milliseconds.read(word)) }
