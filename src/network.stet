@@ -67,6 +67,16 @@ pub spec fn is_true_of_its_routes(link: Link, all: [Route], places: [Place]) -> 
     }
 }
 
+// What a caller needs in order to find a route's links from its steps.
+pub spec fn is_network_of(merged: Network, all: [Route]) -> Bool {
+  opaque
+  merged.paths.size == all.size
+    and (every at in 0..all.size { retraces(merged.paths[at], all[at].steps, merged.places) })
+    and every node, numbers in merged.outgoing {
+      every number in numbers { merged.links.get(number)?.from == node }
+    }
+}
+
 spec fn column_of(columns: [Int], node: Int) -> Int { columns.get(node) else 0 }
 
 // Whether every route would run from left to right if the nodes were put in these columns.

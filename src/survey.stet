@@ -84,6 +84,8 @@ pub fn Survey.new(
   claim result.healths == criteria.judge_all(result.routes)
   claim result.network == network.merge(result.routes)
   claim result.suspects == suspects.find(result.network, result.routes, result.healths)
+  claim result.delays
+    == delay_limit.map(limit => delays.find(result.network, result.routes, result.healths, limit))
   claim every link in result.network.links {
     is_honest(link, result.network.places, locations, listed)
   }
