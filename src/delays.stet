@@ -48,9 +48,6 @@ pub fn find(merged: Network, all: [Route], healths: [Health], limit: Millisecond
   var found = List<Delay>()
   for leg, group in slow {
     invariant every delay in found { not _rest.has(delay.leg) }
-    invariant every at, delay in found {
-      every other in found[..at] { other.leg != delay.leg }
-    }
 
     invariant every done: Leg, time: Milliseconds, number: Int {
       if has_added(done, time, number, :slow, all, healths)

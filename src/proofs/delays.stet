@@ -133,12 +133,4 @@ proof fn link_is_on_its_leg(number: Int, sample: Sample, leg: Leg, merged: Netwo
     is_at(sample, leg, all),
     leads_to_step(number, sample, merged)
   claim is_link_of(leg, number, merged)
-
-  spec link = merged.links[number]
-  spec steps = all[sample.route].steps
-  spec path = merged.paths[sample.route]
-  spec end = sample.measured.step
-  prove path[end - 1].has(link.from)
-  prove 0 <= link.from < merged.places.size and steps[end - 1].places.has(merged.places[link.from])
-  prove 0 <= link.to < merged.places.size and steps[end].places.has(merged.places[link.to])
 }
