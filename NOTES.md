@@ -1,7 +1,7 @@
 # Notes
 
 ## Open questions about the spec
-None.
+- Should `--healthy` also cover a trace that didn't arrive, when another one did? Its ticket says that a named location's traces count as healthy, but this one would then clear links, against rule 8, and could hide the very fault that cut it off. So it stays unmeasured. Making it healthy would need an exception to rule 8.
 
 ## Rules that must always hold
 1. I can follow every trace from its location, left to right, through all of its hops in their recorded order.
@@ -16,9 +16,11 @@ None.
 10. A router that's merely slow to answer is never blamed: no leg adds less than 0, and a trace's legs up to any hop never total more than a later answer, or than its destination's time.
 11. Delay across silent hops is never put on a direct link.
 12. The text and the picture give the same findings, in whatever order the files are named.
+13. A location that I name with `--healthy` is never shown as slow, or listed under a stretch or a delay.
+14. `--healthy` changes how no other location is judged, so without it the picture and the text are unaffected.
 
 ## Other rules
-- A trace is slow if the user names its location, or if it's over the user's time limit. There's no built-in limit, which would blame distant locations. With neither option, nothing is highlighted.
+- A trace is slow if `--slow` names its location, or if it's over the user's time limit and `--healthy` doesn't name it. There's no built-in limit, which would blame distant locations. With neither option, nothing is highlighted.
 - If several routers answered one hop, the trace is drawn through all of them, and each is joined to every router of the next hop. If that hop has several too, some of those links may not exist, so they're drawn thinner. They still count as used.
 - For highlighting, a gap is a link. One that only slow traces cross is highlighted, even if a healthy trace joins the same two routers some other way.
 - The list of parallel paths describes the picture. So where a router is drawn twice, two listed paths may pass the very same routers.
@@ -33,8 +35,9 @@ None.
 - A hop whose line is missing is silent. So is an mtr row with 100% loss, or whose Rcv or Drop says that no probe came back, whatever addresses or times it shows. A hop at which any probe was answered isn't.
 - Silence at the end of a trace merges with nothing, and isn't joined to the destination.
 - mtr and a traceroute saved without its heading don't name their destination. Without `--destination`, it's taken to be every router of the last hop, unless that's silent, reported an error such as `!H`, or is in a loop: its address answered earlier, and then only others did.
-- With `--slow-over`, a trace with no time from its destination is *unmeasured*, unless `--slow` names it. It's gray, and neither accuses a link nor clears one. Without that option, an unnamed trace that didn't arrive is unmeasured too, so long as some trace in the run arrived, at whichever destination, even a guessed one. If none did, it's healthy, since the server probably ignores probes.
-- A name in `--slow` that isn't a location is refused. So is an `--out` that's one of the inputs, and a file of traces that's given twice, by any path or link.
+- With `--slow-over`, a trace with no time from its destination is *unmeasured*, unless `--slow` or `--healthy` names it. It's gray, and neither accuses a link nor clears one. Without that option, a trace that didn't arrive, and that `--slow` doesn't name, is unmeasured too, so long as some trace in the run arrived, at whichever destination, even a guessed one. If none did, it's healthy, since the server probably ignores probes.
+- Each trace of a location that `--healthy` names is judged as if there were no `--slow-over`. So it's healthy even with no time from its destination, unless it didn't arrive and another trace did.
+- A name in `--slow` or `--healthy` that isn't a location is refused, and so is one that's in both. So is an `--out` that's one of the inputs, and a file of traces that's given twice, by any path or link.
 - A location's name is its file's, without the folder or the extension. Files that would share a name go by their paths as given.
 - A router's owner is the one on a row that names the router, or else that of the range of its first alias that has one. That may be a range as wide as 0.0.0.0/0. A table that contradicts itself is refused.
 - A column with a blank heading, as in `address,owner,`, counts as an unknown one.
