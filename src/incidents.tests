@@ -61,7 +61,7 @@ pub fn Run.times_at(self, index: Int) -> List<Int?> {
   })
 }
 
-pub data Site { name: Text, runs: List<Run>, is_named_slow: Bool }
+pub data Site { name: Text, runs: List<Run>, is_named_slow: Bool, is_named_healthy: Bool = false }
 
 // `limit` is the value of --slow-over, `destinations` of --destination and `delay_limit`
 // of --delays.
@@ -118,6 +118,10 @@ pub fn Incident.new(seed: u32) -> Incident {
     pick([0, 0, 0, 1, 2, 3], edit rng),
     _ => pick([destination, destination, pick(Host.all, edit rng)], edit rng),
   )
+
+  for edit site in sites {
+    site.is_named_healthy = not site.is_named_slow and rng.below(2) == 0
+  }
 
   Incident { sites, limit, destinations }
 }
@@ -219,13 +223,21 @@ pub fn Incident.survey(self) -> Survey {
   Survey(
     locations,
     directory.parse(networks),
-    Criteria { slow_locations: @slow_names(), limit: @limit.map(limit => Milliseconds(limit)) },
+    Criteria {
+      slow_locations: @slow_names(),
+      healthy_locations: @healthy_names(),
+      limit: @limit.map(limit => Milliseconds(limit)),
+    },
     @delay_limit.map(limit => Milliseconds(limit)),
   )
 }
 
 pub fn Incident.slow_names(self) -> List<Text> {
   @sites.filter(site => site.is_named_slow).map(site => site.name)
+}
+
+pub fn Incident.healthy_names(self) -> List<Text> {
+  @sites.filter(site => site.is_named_healthy).map(site => site.name)
 }
 
 pub fn Site.file(self) -> Text {

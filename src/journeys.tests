@@ -80,7 +80,7 @@ fn journey(site: Site, at: Int, incident: Incident) -> Journey {
   Journey {
     name,
     site: site.name,
-    health: health(site.is_named_slow, incident.limit, time),
+    health: health(site, incident.limit, time),
     steps: with_gaps(hops, name),
     destinations: wanted.filter(stop => hops.any(stops => stops.has(stop))),
     hops,
@@ -128,8 +128,9 @@ fn router(host: Host, context: Str, ends: [Host]) -> Stop {
   Stop { title: host.title, context: if is_local { context } else { "" }, owner: host.owner }
 }
 
-fn health(is_named_slow: Bool, limit: Int?, time: Int?) -> Text {
-  match (is_named_slow, limit, time) {
+fn health(site: Site, limit: Int?, time: Int?) -> Text {
+  if site.is_named_healthy { return "healthy" }
+  match (site.is_named_slow, limit, time) {
     (true, _, _) => "slow"
     (_, some(most), some(taken)) if taken > most * 1000 => "slow"
     (_, some(_), none) => "unmeasured"

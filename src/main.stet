@@ -17,6 +17,7 @@ data Options {
   networks: cli.File?,       // a CSV table with the columns address, router and owner
   destinations: List<Text>,  // where traces went if they don't say, with commas between them
   slow: List<Text>,          // the slow locations, with commas between them
+  healthy: List<Text>,       // locations that are never slow, with commas between them
   slow_over: Limit?,         // a trace is slow if its destination took longer than this to answer
   delays: Limit?,            // list where a slow trace loses more than this between two answers
   text: Bool,                // print the findings as text instead of the picture
@@ -31,6 +32,7 @@ Options is cli.Cli {
   networks as "-n --networks CSV",
   destinations as "--destination ADDRESSES",
   slow as "-s --slow NAMES",
+  healthy as "--healthy NAMES",
   slow_over as "--slow-over MS",
   delays as "--delays MS",
   out as "-o --out SVG"
@@ -61,11 +63,7 @@ fn run(options: Options) {
   destinations = parse_destinations(options.destinations)
   listed = if options.networks is some(file) { read_directory(file) } else { Directory() }
   locations = read_locations(options.files, destinations)
-  criteria = Criteria {
-    slow_locations: slow_names(options.slow, locations),
-    limit: options.slow_over,
-  }
-
+  criteria = parse_criteria(options, locations)
   known = Survey(locations, listed, criteria, options.delays)
 
   // The picture comes first, so that a run that can't save it prints no findings.
@@ -143,15 +141,26 @@ fn parse_destinations(arguments: [Text]) -> List<Addr> {
   })
 }
 
-// A mistyped name is refused, since its location would count as healthy and clear the guilty links.
-fn slow_names(arguments: [Text], locations: [Location]) -> List<Text> {
+fn parse_criteria(options: Options, locations: [Location]) -> Criteria {
+  slow_locations = location_names("--slow", options.slow, locations)
+  healthy_locations = location_names("--healthy", options.healthy, locations)
+  if healthy_locations.first_where(name => slow_locations.has(name)) is some(name) {
+    fail Failure { trouble: :bad_usage, message: "--slow and --healthy both name \"{name}\"" }
+  }
+
+  Criteria { slow_locations, healthy_locations, limit: options.slow_over }
+}
+
+// A mistyped name is refused, since its location would be misjudged, and clear or accuse the wrong
+// links.
+fn location_names(option: Str, arguments: [Text], locations: [Location]) -> List<Text> {
   names = split_at_commas(arguments)
   if names.first_where(name => not locations.any(location => location.name == name))
       is some(unknown) {
     known = locations.map(location => location.name[..]).join(", ")
     fail Failure {
       trouble: :bad_usage,
-      message: "--slow names \"{unknown}\", but the locations are {known}",
+      message: "{option} names \"{unknown}\", but the locations are {known}",
     }
   }
 

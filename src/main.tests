@@ -42,6 +42,7 @@ fn write_incident(incident: Incident, seed: u32) -> Text {
   var arguments = incident.sites.map(site => "{site.name}.txt"), rng = random.new(seed)
   rng.shuffle(edit arguments)
   for name in incident.slow_names() { arguments.push("--slow {name}") }
+  for name in incident.healthy_names() { arguments.push("--healthy {name}") }
   if incident.limit is some(limit) { arguments.push("--slow-over {limit}") }
   if incident.delay_limit is some(limit) { arguments.push("--delays {limit}") }
 
@@ -121,6 +122,10 @@ test "each mistake has a message and an exit code" with scenarios {
     expect run_command("warsaw.txt warsaw.txt") == refusal(2, "two files are both named warsaw.txt")
     expect run_command("warsaw.txt -s wasraw")
       == refusal(2, `--slow names "wasraw", but the locations are warsaw`)
+    expect run_command("warsaw.txt --healthy wasraw")
+      == refusal(2, `--healthy names "wasraw", but the locations are warsaw`)
+    expect run_command("warsaw.txt --healthy warsaw --slow warsaw")
+      == refusal(2, `--slow and --healthy both name "warsaw"`)
     expect run_command("warsaw.txt -n nets.csv -o {each("./warsaw.txt", "nets.csv")}")
       == refusal(2, "--out is one of the inputs")
     expect run_command(each("", "warsaw.txt --slow-over -1")).exit_code == 2

@@ -7,7 +7,11 @@ import ./traces { Milliseconds }
 // A trace that's `unmeasured` neither accuses a link nor clears it.
 pub type Health = slow | healthy | unmeasured
 
-pub data Criteria { slow_locations: List<Text> = [], limit: Milliseconds? = none }
+pub data Criteria {
+  slow_locations: List<Text> = [],
+  healthy_locations: List<Text> = [],  // those that the user vouches for, which are never slow
+  limit: Milliseconds? = none,
+}
 
 // Returns the health of each route.
 pub fn Criteria.judge_all(self, all: [Route]) -> List<Health> {
@@ -19,7 +23,9 @@ pub fn Criteria.judge_all(self, all: [Route]) -> List<Health> {
 }
 
 fn Criteria.judge(self, route: Route, has_any_arrived: Bool) -> Health {
-  // Nobody is accused without being named or timed, and under a limit only a quick answer clears.
+  // Nobody is accused without being named or timed, and under a limit only a quick answer clears,
+  // unless the user vouches for the location.
+  spec is_vouched = @healthy_locations.has(route.location)
   spec is_named = @slow_locations.has(route.location)
   spec is_timed = any arrival in route.arrivals { arrival.reply.time is not none }
   spec is_quick = @limit is none or any arrival in route.arrivals {
@@ -27,13 +33,16 @@ fn Criteria.judge(self, route: Route, has_any_arrived: Bool) -> Health {
   }
 
   spec is_cut_off = has_any_arrived and route.arrivals.is_empty()
-  claim (result == :healthy) == (not is_named and is_quick and not is_cut_off)
-  claim (result == :slow) == (is_named or (is_timed and not is_quick))
+  claim (result == :healthy) == ((is_vouched or (not is_named and is_quick)) and not is_cut_off)
+  claim (result == :slow) == (not is_vouched and (is_named or (is_timed and not is_quick)))
 
-  if @slow_locations.has(route.location) { return :slow }
+  is_named_healthy = @healthy_locations.has(route.location)
+  if @slow_locations.has(route.location) and not is_named_healthy { return :slow }
 
   // If no trace arrived, the server probably ignores probes, and that says nothing about this one.
+  // Otherwise the fault may have cut it off, so it clears no link even if it's named healthy.
   if has_any_arrived and route.arrivals.is_empty() { return :unmeasured }
+  if is_named_healthy { return :healthy }
   limit = @limit else return :healthy
 
   // Routers put off answering when they're busy, so only the destination's time is trusted.

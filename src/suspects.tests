@@ -34,6 +34,18 @@ test "a trace is slow by name, or by its time at the destination" {
     == [:healthy, :slow, :unmeasured, :slow]
 }
 
+test "a location that's named healthy is exempt from the limit, and the others aren't" {
+  all = sketch_routes(["a b z", "a b z", "z"])
+  expect Criteria { healthy_locations: ["0", "2"], limit: 2 }.judge_all(all)
+    == [:healthy, :slow, :healthy]
+}
+
+test "a trace that's named healthy but didn't arrive is only healthy if none did" {
+  criteria = Criteria { healthy_locations: ["0"], limit: 2 }
+  expect criteria.judge_all(sketch_routes(["a b *", "a b z"])) == [:unmeasured, :slow]
+  expect criteria.judge_all(sketch_routes(["a b *", "a b *"])) == [:healthy, :unmeasured]
+}
+
 test "one healthy trace clears a link, and an unmeasured one doesn't" {
   expect suspect_links(["a b z", "b z"], [:slow, :healthy]) == "0a ab"
   expect suspect_links(["a b z", "b z"], [:slow, :unmeasured]) == "0a ab bz"

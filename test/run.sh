@@ -29,6 +29,7 @@ expect_text err 'no such file or folder'
 
 expect_exit 0 "$PROGRAM" --help
 expect_text out usage
+expect_text out '--healthy NAMES'
 
 # A file is one location, however it's reached. A copy is another, and so is a pipe.
 mkdir folder
