@@ -484,3 +484,195 @@ test "--delays is read like --slow-over" with scenarios {
     expect run_command("warsaw.txt --slow-over {limit}").exit_code == exit_code
   })
 }
+
+// The fault between fra and ams slows krakow and warsaw, while sydney and perth are just far away.
+// Returns the arguments that name all of the files.
+fn write_worldwide_incident() -> Text {
+  write_trace("krakow", [
+    "192.0.2.1  1 ms",
+    "198.51.100.1  21 ms",
+    "198.51.100.9  131 ms",
+    "203.0.113.80  140 ms",
+  ])
+  write_trace("warsaw", [
+    "192.0.2.2  2 ms",
+    "198.51.100.1  20 ms",
+    "198.51.100.9  132.5 ms",
+    "203.0.113.80  141 ms",
+  ])
+  write_trace("dublin", ["192.0.2.3  1 ms", "198.51.100.9  10 ms", "203.0.113.80  19 ms"])
+  write_trace("sydney", [
+    "192.0.2.4  1 ms",
+    "198.51.100.33  2 ms",
+    "198.51.100.41  152 ms",
+    "203.0.113.80  170 ms",
+  ])
+  write_trace("perth", [
+    "192.0.2.5  20 ms",
+    "198.51.100.33  45 ms",
+    "198.51.100.41  196 ms",
+    "203.0.113.80  215 ms",
+  ])
+  write_file(
+    "t.csv",
+    """
+      address,router,owner
+      192.0.2.0/24,,Access
+      198.51.100.0/24,,Transit
+      198.51.100.1,fra,
+      198.51.100.9,ams,
+      198.51.100.33,syd,
+      198.51.100.41,lax,
+      """,
+  )
+  "krakow.txt warsaw.txt dublin.txt sydney.txt perth.txt -n t.csv"
+}
+
+const worldwide_options = "--slow-over 100 --text --delays 30"
+
+test "with --healthy, distant locations show their real times and accuse no link" with scenarios {
+  with_tool(() => {
+    files = write_worldwide_incident()
+    expect run_command("{files} {worldwide_options} --healthy sydney,perth -o out.svg")
+      == CommandResult {
+        stdout: """
+          Routes from 5 locations to 203.0.113.80
+          5 traces: 2 slow, 3 healthy.
+
+          Stretches that slow locations have in common
+          1. fra → ams, used by 2 of 2 slow locations: krakow, warsaw
+
+          Where the delay begins
+          fra (Transit) → ams (Transit) adds 110 to 112.5 ms for krakow, warsaw
+
+          """,
+      }
+
+    seen = Reading(read_file("out.svg") else panic("it was saved"))
+    for (name, detail) in [("sydney", "healthy, 170 ms"), ("perth", "healthy, 215 ms")] {
+      card = seen.cards.first_where(card => card.title == name) else panic("{name} is missing")
+      expect card.kind == "healthy_location" and card.detail == detail
+      trace = seen.traces.first_where(trace => trace.tooltip == "{name}: {detail}")
+        else panic("{name} has no line")
+      expect trace.links().size == 4 and not trace.links().any(link => seen.highlights.has(link))
+    }
+  })
+}
+
+test "a location that --healthy names gives the others a range to compare" with scenarios {
+  with_tool(() => {
+    expect run_command("{write_worldwide_incident()} {worldwide_options} --healthy sydney")
+      == CommandResult {
+        stdout: """
+          Routes from 5 locations to 203.0.113.80
+          5 traces: 3 slow, 2 healthy.
+
+          Stretches that slow locations have in common
+          1. fra → ams, used by 2 of 3 slow locations: krakow, warsaw
+
+          Where the delay begins
+          fra (Transit) → ams (Transit) adds 110 to 112.5 ms for krakow, warsaw
+          syd (Transit) → lax (Transit) adds 151 ms for perth (healthy: 150 ms)
+
+          """,
+      }
+  })
+}
+
+test "--healthy may be repeated, and may name a location twice" with scenarios {
+  with_tool(() => {
+    files = write_worldwide_incident()
+    expect run_command("{files} {worldwide_options} --healthy warsaw --healthy warsaw,dublin")
+      == CommandResult {
+        stdout: """
+          Routes from 5 locations to 203.0.113.80
+          5 traces: 3 slow, 2 healthy.
+
+          Stretches that slow locations have in common
+          1. syd → lax → 203.0.113.80, used by 2 of 3 slow locations: perth, sydney
+
+          Where the delay begins
+          syd (Transit) → lax (Transit) adds 150 to 151 ms for perth, sydney
+          fra (Transit) → ams (Transit) adds 110 ms for krakow (healthy: 112.5 ms)
+
+          """,
+      }
+  })
+}
+
+test "--healthy covers each of a location's traces, and goes with --slow" with scenarios {
+  with_tool(() => {
+    _ = write_worldwide_incident()
+    first = read_file("sydney.txt") else panic("it was written")
+    second = "1 192.0.2.4 1 ms\n2 198.51.100.33 2 ms\n3 198.51.100.41 80 ms\n4 203.0.113.80 98 ms\n"
+    write_file("sydney.txt", "{first}{origin_heading}{second}")
+    files = "sydney.txt perth.txt dublin.txt -n t.csv"
+    expect run_command("{files} {worldwide_options} --slow dublin --healthy sydney")
+      == CommandResult {
+        stdout: """
+          Routes from 3 locations to 203.0.113.80
+          4 traces: 2 slow, 2 healthy.
+
+          Stretches that slow locations have in common
+          None.
+
+          Where the delay begins
+          syd (Transit) → lax (Transit) adds 151 ms for perth (healthy: 78 to 150 ms)
+
+          """,
+      }
+  })
+}
+
+test "--healthy needs neither --slow nor --slow-over" with scenarios {
+  with_tool(() => {
+    _ = write_worldwide_incident()
+    expect run_command("sydney.txt perth.txt --healthy perth --text") == CommandResult {
+      stdout: """
+        Routes from 2 locations to 203.0.113.80
+        2 traces: 2 healthy. With no slow trace, nothing is highlighted.
+
+        Stretches that slow locations have in common
+        None.
+
+        """,
+    }
+  })
+}
+
+test "if --healthy names an unknown or a slow location, nothing is printed or saved"
+    with scenarios {
+  (options, message) = each(
+    (
+      "--slow-over 100 --healthy perth,sidney",
+      `--healthy names "sidney", but the locations are sydney, perth`,
+    ),
+    ("--healthy perth,", `--healthy names "", but the locations are sydney, perth`),
+    ("--slow perth --healthy sydney,perth", `--slow and --healthy both name "perth"`),
+  )
+  output = each("", " --text", " -o out.svg")
+  with_tool(() => {
+    _ = write_worldwide_incident()
+    expect run_command("sydney.txt perth.txt {options}{output}") == refusal(2, message)
+    expect read_file("out.svg") is none
+  })
+}
+
+test "a location that's cut off clears no link, though --healthy names it" with scenarios {
+  options = each("--slow a,b", "--slow-over 100")
+  with_tool(() => check_clears_nothing(cut_off_trace("192.0.2.3"), "{options} --healthy c"))
+}
+
+test "a trace that --healthy names needs no time from its destination" with scenarios {
+  untimed = slow_trace("192.0.2.3").replace(" 140 ms", "")
+  with_tool(() => {
+    check_clears_nothing(untimed, "--slow-over 100")
+    svg = draw_three(
+      slow_trace("192.0.2.1"),
+      slow_trace("192.0.2.2"),
+      untimed,
+      "--slow-over 100 --healthy c",
+    )
+    expect svg.contains(">healthy, not timed<") and Reading(svg).stretches.is_empty()
+  })
+}

@@ -1,5 +1,5 @@
 import ./cards
-import ./incidents { Incident }
+import ./incidents { Incident, Site }
 import ./journeys { Stop }
 import ./routes { Place }
 
@@ -50,4 +50,26 @@ test "each kind of case is in at least a tenth of the generated incidents" {
   ) >= 10
   expect all.count(known => known.suspects.stretches.size > 1) >= 10
   expect all.count(known => known.parallels.any(parallel => parallel.ways > 2)) >= 10
+}
+
+test "a location that's named healthy is never slow, and the others are judged as without it" {
+  var spared = 0, cut_off = 0
+  for seed in 0..200 {
+    incident = Incident(u32(seed))
+    sites = incident.sites.map(site => Site { ..site, is_named_healthy: false })
+    (known, plain) = (incident.survey(), Incident { ..incident, sites }.survey())
+    for at, route in known.routes {
+      if not incident.healthy_names().has(route.location) {
+        expect known.healths[at] == plain.healths[at]
+        continue
+      }
+
+      expect known.healths[at] != :slow
+      if plain.healths[at] == :slow { spared += 1 }
+      if known.healths[at] == :unmeasured { cut_off += 1 }
+    }
+  }
+
+  // The incidents have to keep trying both cases.
+  expect spared >= 20 and cut_off >= 20
 }
