@@ -97,6 +97,21 @@ pub fn Survey.new(
     }
   }
 
+  // A location that the user vouches for is never blamed.
+  claim every at, route in result.routes {
+    if criteria.healthy_locations.has(route.location) { result.healths[at] != :slow }
+  }
+
+  claim every stretch in result.suspects.stretches {
+    every name in stretch.locations { not criteria.healthy_locations.has(name) }
+  }
+
+  claim if result.delays is some(found) {
+    every delay in found {
+      every name in delay.locations { not criteria.healthy_locations.has(name) }
+    }
+  }
+
   all = routes_of(locations, listed)
   healths = criteria.judge_all(all)
   merged = network.merge(all)

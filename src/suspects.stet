@@ -96,6 +96,12 @@ spec fn has_two_slow_locations(all: [Route], healths: [Health], from: Place, to:
   }
 }
 
+spec fn has_slow_trace(location: Text, all: [Route], healths: [Health]) -> Bool {
+  any at in 0..all.size {
+    at < healths.size and healths[at] == :slow and all[at].location == location
+  }
+}
+
 // Links are compared by their places and not their nodes, since a router may be drawn twice.
 pub fn find(merged: Network, all: [Route], healths: [Health]) -> Suspects {
   require healths.size == all.size
@@ -120,11 +126,19 @@ pub fn find(merged: Network, all: [Route], healths: [Health]) -> Suspects {
         and has_two_slow_locations(all, healths, merged.places[link.from], merged.places[link.to]))
   }
 
+  claim every stretch in result.stretches {
+    every name in stretch.locations { has_slow_trace(name, all, healths) }
+  }
+
   slow = crossings(:slow, all, healths)
   healthy = crossings(:healthy, all, healths)
   var is_suspect = List<Bool>(), locations = List<List<Text>>()
   for number, link in merged.links {
     invariant locations.size == number and is_suspect.size == number
+    invariant every names in locations {
+      every name in names { has_slow_trace(name, all, healths) }
+    }
+
     invariant every at in 0..number {
       (locations[at].size >= 2)
         == (is_suspect[at]
@@ -244,6 +258,10 @@ fn add_step(edit found: Crossings, starts: [Place], ends: [Place], location: Str
 
 // `locations` has the slow locations that use each suspect link, and none for the other links.
 fn shared_stretches(merged: Network, locations: [List<Text>]) -> List<Stretch> {
+  claim every stretch in result {
+    any names in locations { stretch.locations == names.sorted() }
+  }
+
   var joined = graph.UnionFind.new()
   var first_at_node = Map<(Int, List<Text>), Int>()
   var shared = List<Int>()
@@ -269,6 +287,8 @@ fn shared_stretches(merged: Network, locations: [List<Text>]) -> List<Stretch> {
 
 // A routing loop draws the same links again and again, but that's still just one finding.
 fn without_repeats(merged: Network, stretches: [Stretch]) -> List<Stretch> {
+  claim every stretch in result { stretches.has(stretch) }
+
   var listed = Set<(Place, Place)>(), kept = List<Stretch>()
   for stretch in stretches {
     ends = stretch.links
