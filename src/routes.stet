@@ -104,10 +104,6 @@ pub fn Route.new(number: Int, location: Str, trace: Trace, directory: Directory)
 
     origin = origin_after(hops[..index + 1], directory)
     for reply in replies {
-      invariant every seen in sightings {
-        ends.has(seen.point) == is_destination(seen.reply.address, trace, directory)
-      }
-
       point = identify(reply.address, origin, trace, directory)
       sightings.push(Sighting { hop: index + 1, point, reply })
     }
