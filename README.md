@@ -10,7 +10,8 @@ Merges saved route traces from many locations into one SVG diagram, to show what
 - **Traces.** Each file is one location, and is named after it. It holds one or more runs of Linux or BSD `traceroute`, or of `mtr --report -w` with `-n` or `-b`, so that it has whole addresses. IPv4 and IPv6 both work.
 - **`--networks`** is optional CSV with the columns `address,router,owner`. An address may be a network such as `192.0.2.0/24`, and the narrowest row wins. Addresses with the same `router` are aliases, and are drawn as one. Either `router` or `owner` may be blank, and a blank owner is filled in from a wider row. You can leave out one of those two columns, or add others for remarks, but not both: that looks like a misspelling, so it's refused, and the unknown columns are named.
 - **`--destination`** gives the servers' IP addresses, with commas between them, and may be repeated. It's for mtr and BSD traces, and any others with no heading that names their destination. Such a trace has then arrived only if one of these addresses, or an alias of one, answered, and only those answers give its time. Without the option its destination is guessed from its last hop, so **a trace that was cut short looks as if it arrived**, and may count as healthy and clear the guilty links.
-- **`--slow`** names the slow locations, and **`--slow-over`** makes a trace slow if its quickest answer from the destination took more than that many milliseconds. You can use both. A trace that didn't arrive, and isn't named, is *unmeasured* and clears no link. The exception is when there's no limit and no trace arrived at all: the server probably ignores probes, so it's healthy.
+- **`--slow`** names the slow locations, and **`--slow-over`** makes a trace slow if its quickest answer from the destination took more than that many milliseconds. You can use both. A trace that didn't arrive, and that `--slow` doesn't name, is *unmeasured* and clears no link. The exception is when no limit applies to it and no trace arrived at all: the server probably ignores probes, so it's healthy.
+- **`--healthy`** names the locations that you know are fine, such as distant ones: `--slow-over 100 --healthy sydney,perth`. Like `--slow`, it takes commas and may be repeated. The limit doesn't apply to their traces, which count as healthy and so clear the links that they use. Their cards still show their real times. **A trace that didn't arrive, when another did, stays unmeasured**, since the fault may be what cut it off. A name that isn't a location is refused, and so is one that `--slow` has too.
 
 It exits with 1 for a mistake in a file, 2 for a wrong option or a file that can't be read, and 3 if the picture can't be saved or the text can't be printed.
 
@@ -53,7 +54,7 @@ The proofs begin with the traces and the table as they were read, and end at the
 - **Routers.** Two different addresses are one router exactly when the table gives them the same router name. An address is the same router everywhere, unless it's private and unlisted. Then it goes by the public and listed routers of the last hop that had any, or by its location if there's none or a silent hop lies between, and two that go by different ones are never one router. It's one more router in the traces whose destination it is, so a destination is the same router from every location. Destinations apart, an unlisted private address before any public or listed router is never on another location's route. Looking an address up in the table, telling whether it's private, and guessing the destination of a trace that doesn't name it, are only tested.
 - **Merging.** Only equal places share a node, so gaps merge only when they have the same length and the same known ends. Equal places do share one, unless the links put one of them to the right of the other. That a gap's ends, and the routers that a private address goes by, are equal in whatever order they answered is only tested.
 - **Links.** They join just the consecutive steps of each route, and carry just the routes that pass them. Two routers are linked directly only if they answered two hops in a row of some trace. A link is given the silent style exactly when one of its ends is a gap.
-- **Slow traces.** A trace is slow exactly when its location is named, or its quickest answer from the destination is over the limit. With a limit, one that has no time is never healthy. Once any trace has arrived, one that didn't is never healthy, so it clears no link. All the others are healthy. An answer counts as the destination's exactly when it's from one of the trace's destinations or an alias of one, and a destination that's named is never replaced by a guess. Collecting a trace's answers, and giving it the addresses from `--destination`, are only tested.
+- **Slow traces.** A trace is slow exactly when `--healthy` doesn't name its location, and either `--slow` does or its quickest answer from the destination is over the limit. With a limit, one that has no time is never healthy, unless `--healthy` names it. Once any trace has arrived, one that didn't is never healthy, even if `--healthy` names it, so it clears no link. All the others are healthy. A location that `--healthy` names is never among the locations of a stretch or a delay. An answer counts as the destination's exactly when it's from one of the trace's destinations or an alias of one, and a destination that's named is never replaced by a guess. Collecting a trace's answers, and giving it the addresses from `--destination`, are only tested.
 - **Highlights.** A link is marked exactly when a slow trace goes straight from one of its ends to the other and no healthy trace does. It's marked for deep yellow exactly when those slow traces come from several locations.
 - **Bands.** A router is assigned to a band of the owner that's looked up for it, or to none if it has none. A gap is only assigned to a band whose owner has all of its ends. Where bands and cards are drawn is only tested.
 - **Legs.** A leg is measured exactly when both of its ends have a lasting time, as described above, and adds their difference. No leg adds less than 0, and a trace's legs up to any hop never total more than an answer from that hop or a later one, or than its destination's time. A leg across silence has the true number of silent hops, so it's never the same as a direct one. Collecting a trace's answers, with their hops and times, is only tested.
@@ -61,6 +62,6 @@ The proofs begin with the traces and the table as they were read, and end at the
 
 That the network has no cycle, and that every link runs from left to right, are checked on every run.
 
-The rest is only tested: reading the files and options, the lists of shared stretches and parallel paths, the layout, the SVG and the text. Generated incidents mix all three formats, aliases, private and IPv6 addresses, named destinations, loops, unmeasured traces and locations with several traces. Tests read each one's finished SVG by its shapes and words, and compare its lines, gaps, highlights, bands and stretches with a plain model. They also check that nothing hides a card or a stretch's number, and check the parallel paths by a slow search. Incidents with late and missing times compare the delays and their tags with a plain model, check that a tag hides no card, number or other tag, and check that the text and the picture agree, whatever the order of the files. All of the traces were written or generated for the tests, and none is a real capture.
+The rest is only tested: reading the files and options, which stretches and parallel paths are listed, the layout, the SVG and the text. Generated incidents mix all three formats, aliases, private and IPv6 addresses, named destinations, loops, unmeasured traces, locations that are named healthy and locations with several traces. Tests read each one's finished SVG by its shapes and words, and compare its lines, gaps, highlights, bands and stretches with a plain model. They also check that nothing hides a card or a stretch's number, and check the parallel paths by a slow search. Incidents with late and missing times compare the delays and their tags with a plain model, check that a tag hides no card, number or other tag, and check that the text and the picture agree, whatever the order of the files. All of the traces were written or generated for the tests, and none is a real capture.
 
 A script runs 500 locations, with and without `--delays`. 3,000 take about two seconds, though the picture is then too tall to be of much use.
