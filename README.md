@@ -49,19 +49,30 @@ Busy routers answer late, so a hop's time only counts as far as it lasts: it's t
 **Times are round trips, so the delay may be on the way back**, along a path that the traces don't show.
 
 ## What's proved, and what isn't
-The proofs begin with the traces and the table as they were read, and end at the model that the picture is drawn from. They cover the runs that finish, and don't rule out a panic.
-- **Hops.** Every trace has a route, whose steps cover each of its hops once, in order, with just the routers that answered. Each silent stretch is one gap, with its true length and the routers at its ends, and one that never ends belongs to that trace alone.
-- **Routers.** Two different addresses are one router exactly when the table gives them the same router name. An address is the same router everywhere, unless it's private and unlisted. Then it goes by the public and listed routers of the last hop that had any, or by its location if there's none or a silent hop lies between, and two that go by different ones are never one router. It's one more router in the traces whose destination it is, so a destination is the same router from every location. Destinations apart, an unlisted private address before any public or listed router is never on another location's route. Looking an address up in the table, telling whether it's private, and guessing the destination of a trace that doesn't name it, are only tested.
-- **Merging.** Only equal places share a node, so gaps merge only when they have the same length and the same known ends. Equal places do share one, unless the links put one of them to the right of the other. That a gap's ends, and the routers that a private address goes by, are equal in whatever order they answered is only tested.
-- **Links.** They join just the consecutive steps of each route, and carry just the routes that pass them. Two routers are linked directly only if they answered two hops in a row of some trace. A link is given the silent style exactly when one of its ends is a gap.
-- **Slow traces.** A trace is slow exactly when `--healthy` doesn't name its location, and either `--slow` does or its quickest answer from the destination is over the limit. With a limit, one that has no time is never healthy, unless `--healthy` names it. Once any trace has arrived, one that didn't is never healthy, even if `--healthy` names it, so it clears no link. All the others are healthy. A location that `--healthy` names is never among the locations of a stretch or a delay. An answer counts as the destination's exactly when it's from one of the trace's destinations or an alias of one, and a destination that's named is never replaced by a guess. Collecting a trace's answers, and giving it the addresses from `--destination`, are only tested.
-- **Highlights.** A link is marked exactly when a slow trace goes straight from one of its ends to the other and no healthy trace does. It's marked for deep yellow exactly when those slow traces come from several locations.
-- **Bands.** A router is assigned to a band of the owner that's looked up for it, or to none if it has none. A gap is only assigned to a band whose owner has all of its ends. Where bands and cards are drawn is only tested.
-- **Legs.** A leg is measured exactly when both of its ends have a lasting time, as described above, and adds their difference. No leg adds less than 0, and a trace's legs up to any hop never total more than an answer from that hop or a later one, or than its destination's time. A leg across silence has the true number of silent hops, so it's never the same as a direct one. Collecting a trace's answers, with their hops and times, is only tested.
-- **Delays.** A leg is listed, once, exactly when it adds more than the limit to a slow trace. Its range and its locations are those of just these times, and its healthy range is that of just the healthy traces that have it. Its tag is assigned to a link that leads to the leg's end, from a gap of its length if it crosses silence, and otherwise from its start. The wording and the order of the lines, and where a tag is drawn, are only tested.
+The proofs cover the steps between reading the files and drawing the picture. They hold for the runs that finish, and don't rule out a panic.
+- **Hops.** Every trace keeps each of its hops, once and in order, with just the routers that answered. Each silent stretch is one gap, with its true length and the routers at its ends. Silence at the end of a trace is never shared with another trace.
+- **Routers.** Two different addresses are one router exactly when the table gives them the same router name. One address is the same router everywhere, unless it's private and unlisted.
+- **Unlisted private addresses.** Such an address goes by the last public or listed routers before it. If there are none, or a silent hop lies between, it goes by its location. Two hops with that address are one router exactly when they go by the same routers, or the same location. A destination is the exception: it's one router in all the traces that are headed for it.
+- **Merging.** Two hops share a card only if they're the same router, and two gaps only if they have the same length and the same known ends. The same router or gap gets a second card only where one card couldn't keep every trace running from left to right.
+- **Links.** A trace's links join each of its hops or gaps to the next, and nothing else. So two routers are linked directly only if they answered two hops in a row of some trace. A link is marked for dashes exactly when one of its ends is a gap.
+- **Arriving.** An answer counts as the destination's exactly when it's from one of the trace's destinations, or an alias of one. A named destination is never replaced by a guess.
+- **Slow traces.** A trace is slow exactly when `--slow` names its location or its quickest answer from the destination is over the limit, unless `--healthy` names the location. A location that `--healthy` names is never listed under a stretch or a delay.
+- **Healthy traces.** Any other trace is healthy, except in two cases, where it's unmeasured. One is that it didn't arrive and another trace did, even if `--healthy` names it. The other is that there's a limit, it has no time from its destination, and `--healthy` doesn't name it.
+- **Highlights.** A link is marked for yellow exactly when a slow trace uses it and no healthy trace does, and for deep yellow exactly when those slow traces come from several locations.
+- **Bands.** A router is assigned to a band of its owner, or to none if it has no owner. A gap is only assigned to a band whose owner has all of its ends.
+- **Legs.** A leg adds the difference between the times at its ends, counted as in "Where the delay begins", and is measured exactly when both ends have such a time. No leg adds less than 0. A trace's legs up to any hop never total more than an answer from that hop, a later one or the destination. A leg across silence has its true number of silent hops, so it's never taken for a direct one.
+- **Delays.** A leg is listed, once, exactly when it adds more than `--delays` to a slow trace. Its range and its locations cover just those cases, and its healthy range covers just the healthy traces that have the leg. Its tag is assigned to a link into the leg's end: from a gap of the right length if it crosses silence, and otherwise from its start.
 
-That the network has no cycle, and that every link runs from left to right, are checked on every run.
+**A trace counts as using every link from the routers of one hop to those of the next.** Where both hops have several routers, a link that doesn't exist may be highlighted, or may clear a real one. The proofs don't rule that out.
 
-The rest is only tested: reading the files and options, which stretches and parallel paths are listed, the layout, the SVG and the text. Generated incidents mix all three formats, aliases, private and IPv6 addresses, named destinations, loops, unmeasured traces, locations that are named healthy and locations with several traces. Tests read each one's finished SVG by its shapes and words, and compare its lines, gaps, highlights, bands and stretches with a plain model. They also check that nothing hides a card or a stretch's number, and check the parallel paths by a slow search. Incidents with late and missing times compare the delays and their tags with a plain model, check that a tag hides no card, number or other tag, and check that the text and the picture agree, whatever the order of the files. All of the traces were written or generated for the tests, and none is a real capture.
+**The rules above rely on these steps, which are only tested:**
+- Reading the files and options, and collecting each answer's router, hop and time. An mtr row's best time goes to its first router, even if another gave it, which can make a slow trace healthy (bug 1 in REVIEWS.md).
+- Finding an address's router name and owner in the table, and telling whether it's private. 192.0.0.8, which many routers may answer from, is taken for one public router (bug 2).
+- Giving a trace the addresses from `--destination`, or guessing its destination.
+- Treating a hop's routers alike in whatever order they answered, so that equal gaps, private addresses and legs do merge.
+
+That the links form no cycle is checked on every run, and that each runs from left to right is checked whenever a picture is drawn.
+
+**What you finally see is only tested too:** which stretches and parallel paths are listed, where cards, bands and tags are drawn, the SVG, and the wording and order of the text. Generated incidents mix all three formats, aliases, private and IPv6 addresses, named destinations, loops, unmeasured traces, locations that are named healthy and locations with several traces. Tests read each one's finished SVG by its shapes and words, and compare its lines, gaps, highlights, bands and stretches with a plain model. They also check that nothing hides a card or a stretch's number, and check the parallel paths by a slow search. Incidents with late and missing times compare the delays and their tags with a plain model, check that a tag hides no card, number or other tag, and check that the text and the picture agree, whatever the order of the files. All of the traces were written or generated for the tests, and none is a real capture.
 
 A script runs 500 locations, with and without `--delays`. 3,000 take about two seconds, though the picture is then too tall to be of much use.
