@@ -676,3 +676,92 @@ test "a trace that --healthy names needs no time from its destination" with scen
     expect svg.contains(">healthy, not timed<") and Reading(svg).stretches.is_empty()
   })
 }
+
+const silent_hop_trace = """
+  {origin_heading} 1  198.51.100.1  5 ms
+   2  198.51.100.9  150 ms
+   3  * * *
+
+  """
+
+const mtr_heading = "HOST: edge            Loss%  Snt   Last    Avg   Best   Wrst  StDev\n"
+
+const slow_report = """
+  {mtr_heading}  1.|-- 198.51.100.1  0.0% 10 5.0 5.0 5.0 5.0 0.0
+    2.|-- 198.51.100.9  0.0% 10 150.0 150.0 150.0 150.0 0.0
+    3.|-- 203.0.113.80  0.0% 10 151.0 151.0 151.0 151.0 0.0
+
+  """
+
+test "another command's output, or half an address, is refused and not read as a router"
+    with scenarios {
+  (c, message) = each(
+    (
+      "{silent_hop_trace} 4  * * *\n\n$ dig +short origin.example\n203.0.113.80\n",
+      "c.txt:8: this line follows a prompt, and doesn't begin a trace",
+    ),
+    ("{slow_report}192.0.2.77\n", "c.txt:5: an address alone on a line has to be indented"),
+    (
+      "{origin_heading} 1  198.51.100.1  5 ms\n 2  198.51.100.9  150 ms\n 3  203.0.113.8",
+      "c.txt:4: the file ends in an address with no newline, so it may be cut off",
+    ),
+  )
+  output = each("", " --text", " --text -o out.svg")
+  with_tool(() => {
+    for name in ["a.txt", "b.txt"] {
+      write_file(name, "{silent_hop_trace} 4  203.0.113.80  151 ms\n")
+    }
+
+    write_file("c.txt", c)
+    expect run_command("a.txt b.txt c.txt --slow a,b --delays 0{output}") == refusal(1, message)
+    expect read_file("out.svg") is none
+  })
+}
+
+const slow_hops = " 1  198.51.100.1  5 ms\n 2  198.51.100.9  150 ms\n 3  203.0.113.80  151 ms\n"
+const timed_options = "--destination 203.0.113.80 --slow-over 100 --delays 30 --text"
+
+test "prompts between traces, and indented lines for further routers, are read" with scenarios {
+  with_tool(() => {
+    write_file(
+      "a.txt",
+      """
+        $ traceroute origin.example
+        {origin_heading} 1  198.51.100.1  5 ms
+         2  198.51.100.9  150 ms
+            198.51.100.5  152 ms
+         3  203.0.113.80  151 ms
+
+        $ traceroute origin.example
+        {slow_hops}$
+
+        """,
+    )
+    write_file("b.txt", "{origin_heading}{slow_hops}")
+    write_file(
+      "c.txt",
+      """
+        {mtr_heading}  1.|-- 198.51.100.1  0.0% 10 5.0 5.0 5.0 5.0 0.0
+          2.|-- 198.51.100.6  0.0% 10 6.0 6.0 6.0 6.0 0.0
+          3.|-- 203.0.113.81  0.0% 10 7.0 7.0 7.0 7.0 0.0
+                203.0.113.80
+
+        """,
+    )
+    write_file("t.csv", "address,router\n203.0.113.80,origin\n203.0.113.81,origin\n")
+    expect run_command("a.txt b.txt c.txt -n t.csv {timed_options}") == CommandResult {
+      stdout: """
+        Routes from 3 locations to origin
+        4 traces: 3 slow, 1 healthy.
+
+        Stretches that slow locations have in common
+        1. 198.51.100.1 → 198.51.100.9 → origin, used by 2 of 2 slow locations: a, b
+
+        Where the delay begins
+        198.51.100.1 → 198.51.100.9 adds 145 ms for a, b
+        198.51.100.1 → 198.51.100.5 or 198.51.100.9 adds 145 ms for a
+
+        """,
+    }
+  })
+}
