@@ -1,4 +1,4 @@
-import ./incidents { Incident, Site }
+import ./incidents { Host, Incident, Site }
 
 // Writes each hop as `address@time`, with | between a hop's replies and * for silence.
 fn outline(trace: Trace) -> Text {
@@ -135,4 +135,82 @@ test "a hop of mtr's is silent just if no probe was answered, whichever columns 
   hops = parse("HOST: edge {columns}\n1.|-- 192.0.2.1 {cells}{further}")[0].hops
   expect hops.size == 1 and hops[0].is_empty() == (answered == 0)
   expect hops[0].is_empty() or hops[0][0].time == 0
+}
+
+// A generated file, and the same with its addresses bare, as traceroute -n prints them.
+fn sample_files(seed: u32) -> List<Text> {
+  named = Incident(seed).sites[0].file()
+  [named, named.replace("r.example (", "").replace(")  ", "  ")]
+}
+
+// In a generated file, that's each line before a trace's hops, and the first hop of BSD's.
+fn is_between_traces(lines: [Str], at: Int) -> Bool {
+  not lines[at].starts_with(" ") or lines[at - 1].starts_with("$")
+}
+
+test "a prompt changes nothing between traces, and inside one it's refused" (seed: u32) {
+  for file in sample_files(seed) {
+    lines = file.lines()
+    for at in 0..lines.size {
+      text = "{lines[..at].join("\n")}\n$ date\n\n# a remark\n{lines[at..].join("\n")}\n"
+      if is_between_traces(lines, at) {
+        expect parse(text) == parse(file)
+      } else if lines[at].starts_with(" 1 ") {
+        // This hop begins a trace, which leaves the heading's with none.
+        expect parse(text) fails BadTrace { problem: :no_hops, .. }
+      } else {
+        expect refused_line(text) == at + 4
+      }
+    }
+  }
+}
+
+fn refused_line(text: Str) -> Int? {
+  _ = parse(text) catch e { return e.line_number }
+  none
+}
+
+test "what another command prints is refused, whatever trace is above it" (seed: u32, host: Host) {
+  file = Incident(seed).sites[0].file().trim_end()
+  address = host.address
+  for printed in [
+    "{address}",
+    "    {address}",
+    "r.example ({address})",
+    "{address}  1 ms",
+    "99  {address}  1 ms",
+    "99.|-- {address} 0.0% 10 1.0 1.0 1.0 1.0 0.0",
+    "1",
+    "99",
+  ] {
+    expect refused_line("{file}\n$ command\n{printed}\n") == file.lines().size + 2
+  }
+
+  // A number doesn't begin a file's first trace either.
+  expect refused_line("$ nproc\n4\n{file}\n") == 2
+}
+
+test "an address alone on an unindented line is refused anywhere" (seed: u32, host: Host) {
+  file = Incident(seed).sites[0].file()
+  lines = file.lines()
+  for at in 1..=lines.size {
+    text = "{lines[..at].join("\n")}\n{host.address}\n{lines[at..].join("\n")}\n"
+    expect refused_line(text) == at + 1
+  }
+}
+
+test "a file that's cut off at any byte is refused, or has only routers that answered" (seed: u32) {
+  for file in sample_files(seed) {
+    whole = parse(file)
+    for size in 0..file.size {
+      found = parse(file[..size]) catch _ { continue }
+      for number, trace in found {
+        for at, replies in trace.hops {
+          expect replies.all(
+            reply => whole[number].hops[at].any(real => real.address == reply.address)
+          )
+        }
+      }
+    }
+  }
 }
