@@ -18,6 +18,7 @@
 12. The text and the picture give the same findings, in whatever order the files are named.
 13. A location that I name with `--healthy` is never shown as slow, or listed under a stretch or a delay.
 14. `--healthy` changes how no other location is judged, so without it the picture and the text are unaffected.
+15. Nothing after a prompt adds a hop, a router or a time to the trace before it.
 
 ## Other rules
 - A trace is slow if `--slow` names its location, or if it's over the user's time limit and `--healthy` doesn't name it. There's no built-in limit, which would blame distant locations. With neither option, nothing is highlighted.
@@ -43,6 +44,8 @@
 - A column with a blank heading, as in `address,owner,`, counts as an unknown one.
 - A router with no owner is in no band. A gap is in a band only if both of its ends have that owner. An owner may have several bands, as when a route leaves its network and comes back.
 - Blank lines, `#` comments, `$` prompts and traceroute's warnings are skipped. Any other line that isn't understood is an error.
+- A `$` prompt ends the trace above it, which is refused if it has only a heading. Until another trace begins, any line that isn't skipped is refused. That includes a number alone, such as the `1` from `echo $?`.
+- An address alone on an unindented line is refused. So is a file whose very last characters are an address without parentheses, unless that line is a skipped one, such as a comment.
 - A hop's time is its quickest answer, from any router, so it has one if any of its routers gave one. Its *lasting time* is the least of that, every later hop's, and the trace's time from its destination. The location's is 0.
 - A *leg* goes from the location, or a hop that answered, to the next hop that answered, across any silence, and adds the difference between their lasting times. None starts or ends at a hop that answered without a time. If the destination gave no time, none ends at the last timed hop.
 - Legs are the same when they have exactly the same routers at each end, and as many silent hops. Aliases and private addresses count as in the picture, so two lines may name different legs in the same words. A trace that loops may pass a leg several times, and each time counts.

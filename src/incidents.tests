@@ -254,7 +254,7 @@ pub fn Site.file(self) -> Text {
     }
   }
 
-  lines.join("\n")
+  lines.join("\n") + "\n"
 }
 
 fn hop_lines(tool: Tool, hop: Int, hosts: [Host], times: [Int?]) -> Text {

@@ -35,7 +35,7 @@ test "a private address on the way out is each location's own, unless it's the d
 fn is_one_router_after(one: Str, other: Str) -> Bool {
   listed = "address,router,owner\n192.0.2.8/31,core,\n10.9.0.0/16,,Us"
   [ams, fra] = [("ams", one), ("fra", other)].map(((location, hops)) => {
-    route_from(location, "traceroute to x (10.0.0.9)\n{hops}\n3 10.0.0.1", listed).steps
+    route_from(location, "traceroute to x (10.0.0.9)\n{hops}\n3 10.0.0.1\n", listed).steps
   }) else panic("there are two")
 
   ams[ams.size - 1].places == fra[fra.size - 1].places

@@ -39,6 +39,9 @@ pub table Problem | message: Str {
   no_trace        | "there's no trace here"
   no_hops         | "this trace has no hops"
   unknown_line    | "this isn't a line of a trace"
+  after_prompt    | "this line follows a prompt, and doesn't begin a trace"
+  stray_address   | "an address alone on a line has to be indented"
+  cut_off         | "the file ends in an address with no newline, so it may be cut off"
   bad_heading     | "the heading has no destination address in parentheses"
   bad_hop_number  | "hop numbers must rise, and be from 1 to 255"
   bad_probe       | "expected an IP address, a time in ms or *"
@@ -54,11 +57,13 @@ type Format = traceroute | mtr(columns: List<Text>)
 const max_hop_number = 255
 
 // Returns every trace in a file. Each heading begins a new one, and so does going back to hop 1.
-// A trace that doesn't name its own destination is given `destinations`.
+// A prompt ends one. A trace that doesn't name its own destination is given `destinations`.
 pub fn parse(text: Str, destinations: [Addr] = []) -> List<Trace> {
-  var traces = List<Trace>(), heading_line = 1, format = Format.traceroute
-  for index, line in text.trim_prefix("\u{feff}").lines() {
+  var traces = List<Trace>(), heading_line = 1, format = Format.traceroute, is_after_prompt = false
+  lines = text.trim_prefix("\u{feff}").lines()
+  for index, line in lines {
     words = line.words().list()
+    if words is ["$", ..] { is_after_prompt = true }
     if is_remark(words) { continue }
     line_number = index + 1
     heading = parse_heading(words, destinations) catch problem {
@@ -70,12 +75,21 @@ pub fn parse(text: Str, destinations: [Addr] = []) -> List<Trace> {
       traces.push(started)
       heading_line = line_number
       format = its_format
+      is_after_prompt = false
       continue
     }
 
-    if begins_without_heading(words, traces) {
+    if begins_without_heading(words, traces, is_after_prompt) {
+      check_last_has_hops(traces, heading_line)
       traces.push(Trace { named_destinations: destinations })
       format = :traceroute
+      is_after_prompt = false
+    }
+
+    if is_after_prompt { fail BadTrace { line_number, problem: :after_prompt } }
+    if is_stray_address(line, words) { fail BadTrace { line_number, problem: :stray_address } }
+    if line_number == lines.size and ends_in_address(text) {
+      fail BadTrace { line_number, problem: :cut_off }
     }
 
     edit trace = traces[traces.size - 1]
@@ -88,9 +102,21 @@ pub fn parse(text: Str, destinations: [Addr] = []) -> List<Trace> {
 }
 
 // BSD prints its heading to standard error, so a saved trace may begin at its first hop.
-fn begins_without_heading(words: [Str], earlier: [Trace]) -> Bool {
+fn begins_without_heading(words: [Str], earlier: [Trace], is_after_prompt: Bool) -> Bool {
+  // Many commands print just a number, and traceroute never does.
+  if is_after_prompt and words.size == 1 { return false }
   last = earlier.last() else return true
-  words[0] == "1" and not last.hops.is_empty()
+  words[0] == "1" and (is_after_prompt or not last.hops.is_empty())
+}
+
+// BSD and mtr indent a hop's further routers, so this is some other command's output.
+fn is_stray_address(line: Str, words: [Str]) -> Bool {
+  words is [word] and line.starts_with(word) and parse_address(word) is not none
+}
+
+// Part of an address may be another address, so it's only known to be whole if something follows.
+fn ends_in_address(text: Str) -> Bool {
+  text.words().last() is some(word) and text.ends_with(word) and parse_address(word) is not none
 }
 
 fn check_last_has_hops(traces: [Trace], heading_line: Int) {

@@ -132,7 +132,7 @@ test "a hop of mtr's is silent just if no probe was answered, whichever columns 
     ("Drop Snt Best", "{1000 - answered} 1000 0.0"),
   )
   further = each("", "\n  |  `|-- 192.0.2.2")
-  hops = parse("HOST: edge {columns}\n1.|-- 192.0.2.1 {cells}{further}")[0].hops
+  hops = parse("HOST: edge {columns}\n1.|-- 192.0.2.1 {cells}{further}\n")[0].hops
   expect hops.size == 1 and hops[0].is_empty() == (answered == 0)
   expect hops[0].is_empty() or hops[0][0].time == 0
 }
@@ -213,4 +213,13 @@ test "a file that's cut off at any byte is refused, or has only routers that ans
       }
     }
   }
+}
+
+test "a file needs no last newline if its last address is known to be whole, or is in a remark" {
+  ending = each("1 a (192.0.2.1)", "1 192.0.2.1 ", "1 192.0.2.1\r", "1 192.0.2.1\n# to 192.0.2.9")
+  expect outline(parse(ending)[0]) == "192.0.2.1@0.000"
+}
+
+test "a further router with a time isn't a stray address, even if it isn't indented" (host: Host) {
+  expect parse("1 192.0.2.1 1 ms\n{host.address} 2 ms\n")[0].hops[0].size == 2
 }
