@@ -765,3 +765,39 @@ test "prompts between traces, and indented lines for further routers, are read" 
     }
   })
 }
+
+test "a transit router's time in an mtr row isn't the destination's, in either order"
+    with scenarios {
+  (first, further) = each(("203.0.113.80", "198.51.100.6"), ("198.51.100.6", "203.0.113.80"))
+  with_tool(() => {
+    for name in ["a.txt", "b.txt"] { write_file(name, slow_report) }
+    write_file(
+      "c.txt",
+      """
+        {mtr_heading}  1.|-- 198.51.100.1   0.0%   10    5.0    5.0    5.0    5.0    0.0
+          2.|-- 198.51.100.9   0.0%   10  150.0  135.6    6.0  150.0   45.5
+                198.51.100.5
+          3.|-- {first}   0.0%   10  151.0  136.6    7.0  151.0   45.5
+                {further}
+
+        """,
+    )
+    expect run_command("a.txt b.txt c.txt {timed_options} -o out.svg") == CommandResult {
+      stdout: """
+        Routes from 3 locations to 203.0.113.80
+        3 traces: 2 slow, 1 unmeasured. With no healthy trace to compare, all that the slow ones use is highlighted.
+
+        Stretches that slow locations have in common
+        1. 198.51.100.1 → 198.51.100.9 → 203.0.113.80, used by 2 of 2 slow locations: a, b
+
+        Where the delay begins
+        198.51.100.1 → 198.51.100.9 adds 145 ms for a, b
+
+        """,
+    }
+
+    svg = read_file("out.svg") else panic("it was saved")
+    expect svg.contains(">unmeasured, not timed<") and svg.contains("198.51.100.1, 5 ms")
+    expect not svg.contains(" 6 ms") and not svg.contains(" 7 ms")
+  })
+}
