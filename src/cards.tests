@@ -1,4 +1,6 @@
 import ./directory
+import ./incidents
+import ./journeys
 import ./sketches { sketch_survey }
 import ./survey { Location }
 import ./suspects { Criteria }
@@ -43,4 +45,19 @@ test "a location that couldn't be timed doesn't look healthy" {
     Criteria { limit: 99 },
   )
   expect faces(known)[0] == "unmeasured_location/ams/unmeasured, didn't arrive"
+}
+
+test "a router's tooltip has an mtr row's time just if no other router is in the row" (seed: u32) {
+  incident = incidents.timed(seed)
+  lines = describe(incident.survey()).flat_map(card => card.tooltip.lines().map(line => "{line}"))
+  runs = incident.sites.flat_map(site => site.runs)
+  for at, journey in journeys.of(incident) {
+    if runs[at].tool is not :mtr { continue }
+    for hop in 1..journey.hops.size {
+      best = journey.times[hop] else continue
+      time = if journey.hops[hop].size == 1 { "{F64(best) / 1000.0} ms" } else { "not timed" }
+      shown = lines.filter(line => line.starts_with("{journey.name}, hop {hop}: "))
+      expect not shown.is_empty() and shown.all(line => line.ends_with(", {time}"))
+    }
+  }
 }

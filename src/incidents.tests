@@ -52,12 +52,11 @@ pub type Tool = linux(destination: Host) | bsd | mtr
 // left out, hop n answers in n ms at best.
 pub data Run { tool: Tool, hops: List<List<Host>>, times: List<List<Int?>> = [] }
 
-// The best time that's recorded for each host of a hop. mtr only times the first.
+// The best time that's recorded for each host of a hop. mtr has just one for its whole row.
 pub fn Run.times_at(self, index: Int) -> List<Int?> {
   List.filled_by(@hops[index].size, rank => {
-    if @tool is :mtr and rank > 0 { return none }
     if @times.is_empty() { return (index + 1) * 1000 }
-    @times[index][rank]
+    @times[index][if @tool is :mtr { 0 } else { rank }]
   })
 }
 

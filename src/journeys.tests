@@ -69,10 +69,10 @@ fn journey(site: Site, at: Int, incident: Incident) -> Journey {
   var times: List<Int?> = [0], arrivals = List<Int>()
   for index, hosts in run.hops {
     times.push(run.times_at(index).filter_map(time => time).min())
+    is_wanted = hosts.map(host => wanted.has(router(host, site.name, ends)))
+    if run.tool is :mtr and is_wanted.has(false) { continue }
     for rank, recorded in run.times_at(index) {
-      if recorded is some(taken) and wanted.has(router(hosts[rank], site.name, ends)) {
-        arrivals.push(taken)
-      }
+      if recorded is some(taken) and is_wanted[rank] { arrivals.push(taken) }
     }
   }
 

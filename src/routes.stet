@@ -68,6 +68,19 @@ spec fn is_destination(address: Addr, trace: Trace, directory: Directory) -> Boo
   any end in trace.destinations() { end == address or are_aliases(end, address, directory) }
 }
 
+// Whether nobody but a destination can have given the time of this reply, which is one of a hop's.
+spec fn is_destinations_time(
+  reply: Reply,
+  replies: [Reply],
+  trace: Trace,
+  directory: Directory,
+) -> Bool {
+  is_destination(reply.address, trace, directory)
+    and (not reply.is_row_time or every other in replies {
+      is_destination(other.address, trace, directory)
+    })
+}
+
 // `number` has to be different for each route in a picture.
 pub fn Route.new(number: Int, location: Str, trace: Trace, directory: Directory) -> Route {
   claim result.location == location and is_well_formed(result.steps)
@@ -80,6 +93,23 @@ pub fn Route.new(number: Int, location: Str, trace: Trace, directory: Directory)
   claim every arrival: Sighting {
     result.arrivals.has(arrival)
       == (result.sightings.has(arrival) and is_destination(arrival.reply.address, trace, directory))
+  }
+
+  // No other router's time can make a trace look quick, and none of the destination's is overlooked.
+  claim if result.time() is some(time) {
+    any replies in trace.hops {
+      any reply in replies {
+        reply.time == time and is_destinations_time(reply, replies, trace, directory)
+      }
+    }
+  }
+
+  claim every replies in trace.hops {
+    every reply in replies {
+      if reply.time is some(time) and is_destinations_time(reply, replies, trace, directory) {
+        result.time() is some(least) and least <= time
+      }
+    }
   }
 
   // A router comes straight after a gap just if the hop before it was silent.

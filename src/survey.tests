@@ -1,7 +1,9 @@
+import random
 import ./cards
 import ./incidents { Incident, Site }
 import ./journeys { Stop }
-import ./routes { Place }
+import ./routes { Place, Route }
+import ./summary
 
 test "routes have the model's steps and health, and equal places are its equal stops" (seed: u32) {
   incident = if each(false, true) { incidents.mostly_private(seed) } else { Incident(seed) }
@@ -72,4 +74,36 @@ test "a location that's named healthy is never slow, and the others are judged a
 
   // The incidents have to keep trying both cases.
   expect spared >= 20 and cut_off >= 20
+}
+
+test "the order of the routers in an mtr row changes no health, time, stretch or delay" {
+  var mixed_rows = 0
+  for seed in 0..200 {
+    incident = incidents.timed(u32(seed))
+    var shuffled = copy incident, rng = random.new(seed)
+    for edit site in shuffled.sites {
+      for edit run in site.runs {
+        if run.tool is not :mtr { continue }
+        for edit hosts in run.hops { rng.shuffle(edit hosts) }
+      }
+    }
+
+    (known, other) = (incident.survey(), shuffled.survey())
+    expect known.routes.map(route => route.time()) == other.routes.map(route => route.time())
+    expect known.healths == other.healths and summary.report(known) == summary.report(other)
+    mixed_rows += known.routes.count(has_mixed_row)
+  }
+
+  // The incidents have to keep trying rows that a destination shares with another router.
+  expect mixed_rows >= 10
+}
+
+fn has_mixed_row(route: Route) -> Bool {
+  route.arrivals.any(
+    arrival => arrival.reply.is_row_time
+      and route.sightings.any(
+        seen => seen.hop == arrival.hop
+          and not route.arrivals.any(other => other.point == seen.point)
+      )
+  )
 }

@@ -5,7 +5,13 @@ pub type Milliseconds = Decimal(3)
 pub type RoundTrip = Milliseconds where it >= 0
 
 // A router that answered a hop, with the quickest of its answers.
-pub data Reply { address: Addr, host: Text? = none, time: RoundTrip? = none }
+pub data Reply {
+  address: Addr,
+  host: Text? = none,
+  time: RoundTrip? = none,
+  // mtr has one time for a hop's whole row, and any of the row's routers may have given it.
+  is_row_time: Bool = false,
+}
 
 pub data Trace {
   // The destination in its heading, or else those that the user gave. It's empty if nobody says.
@@ -187,7 +193,7 @@ fn Trace.add_mtr_line(edit self, words: [Str], columns: [Text]) {
     time = parse_time(cells[best]) else fail Problem.bad_mtr_row
   }
 
-  if not is_total_loss(cells, columns) { @add_reply(Reply { ..reply, time }) }
+  if not is_total_loss(cells, columns) { @add_reply(Reply { ..reply, time, is_row_time: true }) }
 }
 
 // Whether a row says that no probe was answered. It may still show an address, and times of 0.0.
