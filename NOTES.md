@@ -19,6 +19,7 @@
 13. A location that I name with `--healthy` is never shown as slow, or listed under a stretch or a delay.
 14. `--healthy` changes how no other location is judged, so without it the picture and the text are unaffected.
 15. Nothing after a prompt adds a hop, a router or a time to the trace before it.
+16. The order of the routers in an mtr row changes no trace's health, and no listed stretch or delay.
 
 ## Other rules
 - A trace is slow if `--slow` names its location, or if it's over the user's time limit and `--healthy` doesn't name it. There's no built-in limit, which would blame distant locations. With neither option, nothing is highlighted.
@@ -36,6 +37,7 @@
 - A hop whose line is missing is silent. So is an mtr row with 100% loss, or whose Rcv or Drop says that no probe came back, whatever addresses or times it shows. A hop at which any probe was answered isn't.
 - Silence at the end of a trace merges with nothing, and isn't joined to the destination.
 - mtr and a traceroute saved without its heading don't name their destination. Without `--destination`, it's taken to be every router of the last hop, unless that's silent, reported an error such as `!H`, or is in a loop: its address answered earlier, and then only others did.
+- An mtr row has one time for all of its routers. It's the destination's only if every address in the row is a destination of the trace, or an alias of one. Otherwise the trace has still arrived, but has no time from that row. It's the hop's time either way. If different routers share the row, each one's tooltip says "not timed".
 - With `--slow-over`, a trace with no time from its destination is *unmeasured*, unless `--slow` or `--healthy` names it. It's gray, and neither accuses a link nor clears one. Without that option, a trace that didn't arrive, and that `--slow` doesn't name, is unmeasured too, so long as some trace in the run arrived, at whichever destination, even a guessed one. If none did, it's healthy, since the server probably ignores probes.
 - Each trace of a location that `--healthy` names is judged as if there were no `--slow-over`. So it's healthy even with no time from its destination, unless it didn't arrive and another trace did.
 - A name in `--slow` or `--healthy` that isn't a location is refused, and so is one that's in both. So is an `--out` that's one of the inputs, and a file of traces that's given twice, by any path or link.

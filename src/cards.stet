@@ -92,11 +92,13 @@ fn router_card(known: Survey, node: Int, point: Point, names: [Text]) -> Card {
     step = known.network.paths[route].find_where(nodes => nodes.has(node))
       else panic("the route passes this node")
     hop = known.routes[route].steps[step].hop
+    is_alone = known.routes[route].steps[step].places.size == 1
     for sighting in known.routes[route].sightings {
       if sighting.hop != hop or sighting.point != point { continue }
       reply = sighting.reply
       host = if reply.host is some(name) { " ({name})" } else { "" }
-      lines.push("{names[route]}, hop {hop}: {reply.address}{host}, {time_text(reply.time)}")
+      own_time = if is_alone or not reply.is_row_time { reply.time } else { none }
+      lines.push("{names[route]}, hop {hop}: {reply.address}{host}, {time_text(own_time)}")
       seen.push(sighting)
     }
   }

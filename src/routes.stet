@@ -25,11 +25,14 @@ pub data Step { hop: Size, length: Size, places: List<Place> } where not places.
 
 pub data Sighting { hop: Int, point: Point, reply: Reply }
 
+fn Sighting.untimed(self) -> Sighting { Sighting { ..self, reply: Reply { ..@reply, time: none } } }
+
 pub data Route {
   location: Text,
   steps: List<Step>,
   sightings: List<Sighting>,
-  // The destination's answers, of which there are none if the trace never arrived.
+  // The destination's answers, of which there are none if the trace never arrived. One has no time
+  // here if a router that isn't a destination may have given it.
   arrivals: List<Sighting>,
 }
 
@@ -76,9 +79,8 @@ spec fn is_destinations_time(
   directory: Directory,
 ) -> Bool {
   is_destination(reply.address, trace, directory)
-    and (not reply.is_row_time or every other in replies {
-      is_destination(other.address, trace, directory)
-    })
+    and (not reply.is_row_time
+      or every other in replies { is_destination(other.address, trace, directory) })
 }
 
 // `number` has to be different for each route in a picture.
@@ -90,12 +92,19 @@ pub fn Route.new(number: Int, location: Str, trace: Trace, directory: Directory)
   claim every arrival in result.arrivals { arrival.point is not :local(_, _) }
 
   // Just the answers of a destination, or of an alias of one, say that the trace arrived and when.
-  claim every arrival: Sighting {
-    result.arrivals.has(arrival)
-      == (result.sightings.has(arrival) and is_destination(arrival.reply.address, trace, directory))
+  claim every arrival in result.arrivals {
+    is_destination(arrival.reply.address, trace, directory)
+      and any seen in result.sightings { arrival == seen or arrival == seen.untimed() }
   }
 
-  // No other router's time can make a trace look quick, and none of the destination's is overlooked.
+  claim every seen in result.sightings {
+    if is_destination(seen.reply.address, trace, directory) {
+      result.arrivals.has(seen) or result.arrivals.has(seen.untimed())
+    }
+  }
+
+  // No other router's time can make a trace look quick, and none of the destination's is
+  // overlooked.
   claim if result.time() is some(time) {
     any replies in trace.hops {
       any reply in replies {
@@ -126,21 +135,61 @@ pub fn Route.new(number: Int, location: Str, trace: Trace, directory: Directory)
   prove every at, replies in trace.hops { hops[at + 1].is_empty() == replies.is_empty() }
 
   ends = trace.destinations().map(address => identify_shared(address, directory))
-  var sightings = List<Sighting>()
+  var sightings = List<Sighting>(), arrivals = List<Sighting>()
   for index, replies in trace.hops {
+    invariant every arrival in arrivals { ends.has(arrival.point) }
+    invariant every arrival in arrivals {
+      is_destination(arrival.reply.address, trace, directory)
+        and any seen in sightings { arrival == seen or arrival == seen.untimed() }
+    }
+
     invariant every seen in sightings {
-      ends.has(seen.point) == is_destination(seen.reply.address, trace, directory)
+      if is_destination(seen.reply.address, trace, directory) {
+        arrivals.has(seen) or arrivals.has(seen.untimed())
+      }
+    }
+
+    invariant every arrival in arrivals {
+      if arrival.reply.time is not none {
+        any row in trace.hops {
+          row.has(arrival.reply) and is_destinations_time(arrival.reply, row, trace, directory)
+        }
+      }
+    }
+
+    invariant every row in trace.hops[..index] {
+      every reply in row {
+        if is_destinations_time(reply, row, trace, directory) {
+          any arrival in arrivals { arrival.reply == reply }
+        }
+      }
     }
 
     origin = origin_after(hops[..index + 1], directory)
-    for reply in replies {
-      point = identify(reply.address, origin, trace, directory)
-      sightings.push(Sighting { hop: index + 1, point, reply })
+    answers = replies.map(reply => Sighting {
+      hop: index + 1,
+      point: identify(reply.address, origin, trace, directory),
+      reply,
+    })
+
+    prove every seen in answers {
+      ends.has(seen.point) == is_destination(seen.reply.address, trace, directory)
     }
+
+    arrivals.append(arrivals_among(answers, ends))
+    sightings.append(answers)
   }
 
-  arrivals = sightings.filter(sighting => ends.has(sighting.point))
   Route { location, steps: measure_gaps(number, hops), sightings, arrivals }
+}
+
+// Those of one hop's answers that came from one of `ends`. They only keep an mtr row's time if all
+// of them did.
+fn arrivals_among(answers: [Sighting], ends: [Point]) -> List<Sighting> {
+  has_others = answers.any(seen => not ends.has(seen.point))
+  answers
+    .filter(seen => ends.has(seen.point))
+    .map(seen => if seen.reply.is_row_time and has_others { seen.untimed() } else { seen })
 }
 
 // The quickest round trip to the destination.

@@ -177,8 +177,9 @@ fn Trace.add_mtr_line(edit self, words: [Str], columns: [Text]) {
     (reply, word_count) = parse_responder(further) else fail Problem.unknown_line
     if @hops.is_empty() or word_count < further.size { fail Problem.unknown_line }
 
-    // A row's counts cover all of its routers, so none of those below a silent row answered.
-    if not @hops[@hops.size - 1].is_empty() { @add_reply(reply) }
+    // A row's figures cover all of its routers, so none of those below a silent row answered.
+    first = @hops[@hops.size - 1].first() else return
+    @add_reply(Reply { ..reply, time: first.time, is_row_time: true })
     return
   }
 

@@ -81,7 +81,7 @@ test "reads mtr reports" {
       2. AS???    ???            0.0 100.0
     """)
   expect traces.map(outline)
-    == ["10.0.0.1@0.300 * 192.0.2.1@5.100|192.0.2.2@0.000|192.0.2.3@0.000", "192.0.2.1@7.000 *"]
+    == ["10.0.0.1@0.300 * 192.0.2.1@5.100|192.0.2.2@5.100|192.0.2.3@5.100", "192.0.2.1@7.000 *"]
 }
 
 test "an mtr row needs an address and all of its columns" {
