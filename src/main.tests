@@ -801,3 +801,27 @@ test "a transit router's time in an mtr row isn't the destination's, in either o
     expect not svg.contains(" 6 ms") and not svg.contains(" 7 ms")
   })
 }
+
+test "two locations' gateways that both answer as 192.0.0.8 aren't one router" with scenarios {
+  with_tool(() => {
+    for location in ["a", "b"] {
+      write_trace(location, ["192.0.0.8  1 ms", "198.51.100.1  140 ms", "203.0.113.80  141 ms"])
+    }
+
+    write_file("t.csv", "address,owner\n192.0.0.0/8,Access\n")
+    expect run_command("a.txt b.txt -n t.csv --slow-over 100 --delays 30 --text") == CommandResult {
+      stdout: """
+        Routes from 2 locations to 203.0.113.80
+        2 traces: 2 slow. With no healthy trace to compare, all that the slow ones use is highlighted.
+
+        Stretches that slow locations have in common
+        1. 198.51.100.1 → 203.0.113.80, used by 2 of 2 slow locations: a, b
+
+        Where the delay begins
+        192.0.0.8 → 198.51.100.1 adds 139 ms for a
+        192.0.0.8 → 198.51.100.1 adds 139 ms for b
+
+        """,
+    }
+  })
+}
