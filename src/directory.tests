@@ -34,7 +34,8 @@ test "the private ranges end where their RFCs say" {
     ("100.63.255.255", "100.64.0.0", "100.127.255.255", "100.128.0.0"),
     ("169.253.255.255", "169.254.0.0", "169.254.255.255", "169.255.0.0"),
     ("172.15.255.255", "172.16.0.0", "172.31.255.255", "172.32.0.0"),
-    ("191.255.255.255", "192.0.0.0", "192.0.0.7", "192.0.0.8"),
+    // 192.0.0.0/29 is followed at once by the dummy address.
+    ("191.255.255.255", "192.0.0.0", "192.0.0.8", "192.0.0.9"),
     ("192.167.255.255", "192.168.0.0", "192.168.255.255", "192.169.0.0"),
     ("198.17.255.255", "198.18.0.0", "198.19.255.255", "198.20.0.0"),
     ("fbff::1", "fc00::", "fdff::1", "fe00::"),
@@ -42,6 +43,26 @@ test "the private ranges end where their RFCs say" {
   )
   expect [first, last].all(address => Directory().is_local(ip(address)))
   expect not [below, above].any(address => Directory().is_local(ip(address)))
+}
+
+test "a row that gives an owner lists a private address just if it's within that one's range" {
+  (address, range_length) = each(
+    ("10.1.2.3", 8),
+    ("100.65.0.1", 10),
+    ("127.0.0.1", 8),
+    ("169.254.0.1", 16),
+    ("172.17.0.1", 12),
+    ("192.0.0.7", 29),
+    ("192.0.0.8", 32),
+    ("192.168.1.1", 16),
+    ("198.19.0.1", 15),
+    ("240.0.0.1", 4),
+  )
+  expect Directory().is_local(ip(address))
+  for length in 0..=32 {
+    network = addr.parse_net_masked("{address}/{length}") else panic("that's a network")
+    expect parse("address,owner\n{network},Us").is_local(ip(address)) == (length < range_length)
+  }
 }
 
 test "a row means the same in its IPv4-mapped form" {

@@ -8,6 +8,7 @@ import ./traces { Milliseconds }
 
 pub const networks = """
   address,router,owner
+  192.0.0.0/24,,Access
   192.0.2.97,,Access
   192.0.2.98/31,,Bridge
   192.0.2.100,,Detour
@@ -42,6 +43,7 @@ pub table Host   | address: Str           | title: Str      | owner: Str? | is_p
   listed_private | "10.9.0.1"             | "10.9.0.1"      | "Access"    | false
   gateway        | "10.0.0.1"             | "10.0.0.1"      | none        | true
   link_local     | "fe80::1%eth0"         | "fe80::1"       | none        | true
+  dummy          | "192.0.0.8"            | "192.0.0.8"     | none        | true
   private_server | "192.168.0.9"          | "192.168.0.9"   | none        | true
 }
 
@@ -132,6 +134,7 @@ pub fn mostly_private(seed: u32) -> Incident {
   hosts: List<Host> = [
     :gateway,
     :gateway,
+    :dummy,
     :link_local,
     :private_server,
     :a,
