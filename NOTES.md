@@ -27,6 +27,7 @@
 - For highlighting, a gap is a link. One that only slow traces cross is highlighted, even if a healthy trace joins the same two routers some other way.
 - The list of parallel paths describes the picture. So where a router is drawn twice, two listed paths may pass the very same routers.
 - A private address, such as 10.0.0.1, is *listed* if the table names its router or has a row for it within its private range. An unlisted one has no owner, even under a row for 0.0.0.0/0, unless it's the trace's destination.
+- The dummy address 192.0.0.8 is a private range of one address. So a row for exactly that address lists it, and a wider row that only gives an owner doesn't.
 - An unlisted private address goes by the last hop before it that a public or listed router answered. Two are one router exactly when they have the same address, and that hop had the same public or listed routers, from whichever location. If there's no such hop, or a silent hop lies between, it's local to its location. A private destination is one router everywhere, but no later hop goes by it.
 - An IPv4-mapped address or network is read as IPv4, and a zone such as `%eth0` is ignored. That goes for traces, the table and `--destination`.
 - A router is drawn more than once, and says so, if a trace loops or traces pass routers in conflicting orders. Highlights treat its cards as one router.

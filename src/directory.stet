@@ -24,10 +24,11 @@ pub fn Directory.address_owner(self, address: Addr) -> Text? { try @owners.longe
 
 pub fn Directory.router_owner(self, name: Str) -> Text? { try @router_owners.get(name) }
 
-// Ranges that any number of networks use for their own routers.
+// Ranges that any number of networks use for their own routers. 192.0.0.8 is the dummy address of
+// RFC 7600, which a router answers from if it has no IPv4 address.
 const reusable_ranges = [
   "10.0.0.0/8", "172.16.0.0/12", "192.168.0.0/16", "100.64.0.0/10", "169.254.0.0/16", "127.0.0.0/8",
-  "192.0.0.0/29", "198.18.0.0/15", "240.0.0.0/4", "fc00::/7", "fe80::/10",
+  "192.0.0.0/29", "192.0.0.8/32", "198.18.0.0/15", "240.0.0.0/4", "fc00::/7", "fe80::/10",
 ]
 
 const reusable: List<Net> =

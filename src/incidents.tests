@@ -25,6 +25,7 @@ pub const networks = """
   """
 
 // Each address as a trace spells it, with what the table above makes of it, worked out by hand.
+// A private one only has its owner where it's the destination.
 pub table Host   | address: Str           | title: Str      | owner: Str? | is_private: Bool {
   a              | "192.0.2.97"           | "192.0.2.97"    | "Access"    | false
   b              | "192.0.2.98"           | "192.0.2.98"    | "Bridge"    | false
@@ -43,7 +44,7 @@ pub table Host   | address: Str           | title: Str      | owner: Str? | is_p
   listed_private | "10.9.0.1"             | "10.9.0.1"      | "Access"    | false
   gateway        | "10.0.0.1"             | "10.0.0.1"      | none        | true
   link_local     | "fe80::1%eth0"         | "fe80::1"       | none        | true
-  dummy          | "192.0.0.8"            | "192.0.0.8"     | none        | true
+  dummy          | "192.0.0.8"            | "192.0.0.8"     | "Access"    | true
   private_server | "192.168.0.9"          | "192.168.0.9"   | none        | true
 }
 

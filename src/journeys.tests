@@ -124,8 +124,8 @@ fn private_context(earlier: [List<Host>], site: Site) -> Text {
 }
 
 fn router(host: Host, context: Str, ends: [Host]) -> Stop {
-  is_local = host.is_private and not ends.has(host)
-  Stop { title: host.title, context: if is_local { context } else { "" }, owner: host.owner }
+  if host.is_private and not ends.has(host) { return Stop { title: host.title, context } }
+  Stop { title: host.title, owner: host.owner }
 }
 
 fn health(site: Site, limit: Int?, time: Int?) -> Text {
