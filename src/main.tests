@@ -825,3 +825,33 @@ test "two locations' gateways that both answer as 192.0.0.8 aren't one router" w
     }
   })
 }
+
+test "an option that takes one value is refused if it's repeated, in either spelling"
+    with scenarios {
+  (name, short, one, other) = each(
+    ("--networks", "-n", "aliases.csv", "owners.csv"),
+    ("--out", "-o", "one.svg", "other.svg"),
+    ("--slow-over", "--slow-over", "100", "200"),
+    ("--delays", "--delays", "30", "40"),
+  )
+  first = each("{name} {one}", "{short} {one}")
+  second = each("{name} {other}", "{short} {other}", "{name}={one}")
+  with_tool(() => {
+    write_file("aliases.csv", "address,router\n198.51.100.1,fra\n198.51.100.2,fra\n")
+    write_file("owners.csv", "address,owner\n198.51.100.0/24,Transit\n")
+    ran = run_command("{first} warsaw.txt prague.txt --text {second}")
+    expect ran.exit_code == 2 and ran.stdout == ""
+    expect ran.stderr.starts_with("pathmerge: {name} was given twice")
+    expect read_file("one.svg") is none and read_file("other.svg") is none
+  })
+}
+
+test "the options that add up may be repeated, and so may --text" with scenarios {
+  with_tool(() => {
+    files = write_worldwide_incident()
+    once = "--slow krakow,warsaw --healthy sydney,perth --destination 192.0.2.8,192.0.2.9 --text"
+    twice = "-s krakow --slow warsaw --healthy sydney --healthy perth --text --text"
+    ran = run_command("{files} {twice} --destination 192.0.2.8 --destination 192.0.2.9")
+    expect ran.exit_code == 0 and ran == run_command("{files} {once}")
+  })
+}
