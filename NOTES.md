@@ -42,6 +42,7 @@
 - With `--slow-over`, a trace with no time from its destination is *unmeasured*, unless `--slow` or `--healthy` names it. It's gray, and neither accuses a link nor clears one. Without that option, a trace that didn't arrive, and that `--slow` doesn't name, is unmeasured too, so long as some trace in the run arrived, at whichever destination, even a guessed one. If none did, it's healthy, since the server probably ignores probes.
 - Each trace of a location that `--healthy` names is judged as if there were no `--slow-over`. So it's healthy even with no time from its destination, unless it didn't arrive and another trace did.
 - A name in `--slow` or `--healthy` that isn't a location is refused, and so is one that's in both. So is an `--out` that's one of the inputs, and a file of traces that's given twice, by any path or link.
+- `--networks`, `--slow-over`, `--delays` and `--out` may each be given only once, in either spelling, even with the same value. A repeat is refused with exit code 2.
 - A location's name is its file's, without the folder or the extension. Files that would share a name go by their paths as given.
 - A router's owner is the one on a row that names the router, or else that of the range of its first alias that has one. That may be a range as wide as 0.0.0.0/0. A table that contradicts itself is refused.
 - A column with a blank heading, as in `address,owner,`, counts as an unknown one.

@@ -48,7 +48,7 @@ table Trouble | exit_code: u8 {
 data Failure { trouble: Trouble, message: Text }
 
 fn main() -> u8 {
-  options = cli.read<Options>("pathmerge") catch e { return cli.report(e) }
+  options = cli.read<Options>("pathmerge", reject_repeats: true) catch e { return cli.report(e) }
   run(options) catch failure {
     return io.report(
       failure.trouble.exit_code,
