@@ -855,3 +855,27 @@ test "the options that add up may be repeated, and so may --text" with scenarios
     expect ran.exit_code == 0 and ran == run_command("{files} {once}")
   })
 }
+
+const haifa = "חיפה"
+const eilat = "אילת"
+
+test "--text has just the characters of a right-to-left name" with scenarios {
+  with_tool(() => {
+    for name in ["a.txt", "b.txt"] { write_file(name, "{origin_heading}{slow_hops}") }
+    write_file("t.csv", "address,router\n198.51.100.1,{haifa}\n198.51.100.9,{eilat}\n")
+    expect run_command("a.txt b.txt -n t.csv --slow a,b --delays 30 --text -o out.svg")
+      == CommandResult {
+        stdout: """
+          Routes from 2 locations to 203.0.113.80
+          2 traces: 2 slow. With no healthy trace to compare, all that the slow ones use is highlighted.
+
+          Stretches that slow locations have in common
+          1. {haifa} → {eilat} → 203.0.113.80, used by 2 of 2 slow locations: a, b
+
+          Where the delay begins
+          {haifa} → {eilat} adds 145 ms for a, b
+
+          """,
+      }
+  })
+}
