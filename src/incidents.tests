@@ -218,14 +218,14 @@ fn varied(trunk: [List<Host>], edit rng: random.Rng) -> List<List<Host>> {
   hops
 }
 
-pub fn Incident.survey(self) -> Survey {
+pub fn Incident.survey(self, listed: Str = networks) -> Survey {
   given =
     @destinations.map(host => traces.parse_address(host.address) else panic("that's an address"))
   locations =
     @sites.map(site => Location { name: site.name, traces: traces.parse(site.file(), given) })
   Survey(
     locations,
-    directory.parse(networks),
+    directory.parse(listed),
     Criteria {
       slow_locations: @slow_names(),
       healthy_locations: @healthy_names(),

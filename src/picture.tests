@@ -267,3 +267,32 @@ test "the legend explains the tags" {
   legend = svg(sketch_survey(["a z"], delay_limit: 0)).cut_text(`<g class="card `).0
   expect legend.contains(">+ms<") and legend.contains("delay added here")
 }
+
+// test/browser.py checks that a browser then shows each line in its written order.
+test "a right-to-left name is always set apart, whole, and the findings are still the text's" (
+  seed: u32,
+) {
+  var incident = incidents.timed(seed), listed: Text = incidents.networks, names = List<Text>()
+  for (latin, name) in [("core", "תל אביב"), ("server", "شبكة 2"), ("Bridge", "גשר (A)")] {
+    listed = listed.replace(latin, name)
+    names.push(name)
+  }
+
+  for at, edit site in incident.sites {
+    if at % 2 == 0 { continue }
+    site.name = "אתר-{at}"
+    names.push(site.name)
+  }
+
+  known = incident.survey(listed)
+  drawn = svg(known)
+  var rest = copy drawn
+  for name in names { rest = rest.replace("\u{2068}{name}\u{2069}", "") }
+  expect rest.chars.all(c => Int(c) < 128 or c is '→' | '○' | '…')
+
+  seen = Reading(drawn.replace("\u{2068}", "").replace("\u{2069}", ""))
+  report = summary.report(known)
+  expect report.starts_with("{seen.heading}\n")
+  expect report.ends_with("\nWhere the delay begins\n{seen.delays.join("\n")}\n")
+  for line in seen.stretches { expect report.contains(". {line.cut(' ').1 else ""}\n") }
+}

@@ -4,6 +4,7 @@
 import html
 import json
 import os
+import random
 import re
 import shutil
 import subprocess
@@ -19,7 +20,7 @@ if not chromium:
 # Reports each line, with the middle of each character. A tooltip can't be measured where it's
 # shown, so each of its lines is set in a block that takes its direction from the text.
 measure = """
-const middles = (text, middle) => Array.from({ length: text.length }, (_, at) => middle(at));
+const middles = (text, middle) => [...text.matchAll(/./gsu)].map(char => middle(char.index));
 function inBlock(text) {
   const block = document.body.appendChild(document.createElement("pre")), range = new Range();
   block.dir = "auto";
@@ -88,3 +89,37 @@ write("t.csv", ["address,router", f"198.51.100.1,{haifa}", f"198.51.100.9,{eilat
 shown = check(["a.txt", "b.txt", "-n", "t.csv", "--slow", "a,b", "--delays", "30"], [haifa, eilat])
 assert f"{haifa} → {eilat} → 203.0.113.80, used by 2 of 2 slow locations: a, b" in shown
 assert f"{haifa} → {eilat} adds 145 ms for a, b" in shown
+
+# Names in several scripts, with spaces, digits, punctuation and Latin letters at either end. Some
+# have direction marks of their own, which they may leave open or close too often.
+shapes = [
+    "חיפה {}", "{} אילת", "תל אביב PoP {}", "PoP {} דרום", "בזק {} (צפון)", "רשת {} בע״מ.", "دبي {}",
+    "شبكة {} مصر!", "١٢{}٣", "ދިވެހި{}", "ߒߞߏ{}", "𞤀𞤣𞤤{}", "Zürich {}", "東京{}", "\u200f{} edge",
+    "\u202ecore{}", "\u202bעכו {}", "\u2067יפו {}", "גן{}\u2069 לוד", "\u2067DC {} צפת\u2069",
+]
+for seed in range(3):
+    rng = random.Random(seed)
+    names = [shape.format(f"{seed}{number:02}") for number, shape in enumerate(shapes * 3)]
+    rng.shuffle(names)
+    locations, routers, owners = names[:20], names[20:40], names[40:]
+    rows = [f"198.51.100.{at},{name},{rng.choice(owners)}" for at, name in enumerate(routers)]
+    write("t.csv", ["address,router,owner", *rows, f"203.0.113.80,{owners[0]},"])
+
+    # Every trace passes the same first routers and then forks, so the long sentences wrap.
+    host = "נתב-ראשי.example.co.il"
+    for location in locations:
+        lines = []
+        for _ in range(rng.choice([1, 2])):
+            hops = [[at] for at in range(8)] + [rng.sample(range(8, 19), rng.choice([1, 2])), [19]]
+            lines += [heading, f"1 {host} (192.0.2.1) 1 ms"]
+            for number, hop in enumerate(hops, 2):
+                lines.append(f"{number} " + " ".join(f"198.51.100.{at} {number * 9} ms" for at in hop))
+            lines.append("13 203.0.113.80 151 ms")
+        write(f"{location}.txt", lines)
+
+    files = [f"{location}.txt" for location in locations]
+    options = ["-n", "t.csv", "--slow-over", "100", "--healthy", locations[0], "--delays", "0"]
+    for given in [[*files, *options], [*files[1:], "-n", "t.csv", "--slow-over", "100"]]:
+        shown = check(given, [*names, host, host[:17] + "…"])
+        assert any("paths split at" in line for line in shown)
+        assert any("used by" in line and "slow locations:" in line for line in shown)
