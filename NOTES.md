@@ -20,6 +20,7 @@
 14. `--healthy` changes how no other location is judged, so without it the picture and the text are unaffected.
 15. Nothing after a prompt adds a hop, a router or a time to the trace before it.
 16. The order of the routers in an mtr row changes no trace's health, and no listed stretch or delay.
+17. Every sentence in the picture shows its names and figures from left to right in their written order, in whatever script, and each name reads properly in itself.
 
 ## Other rules
 - A trace is slow if `--slow` names its location, or if it's over the user's time limit and `--healthy` doesn't name it. There's no built-in limit, which would blame distant locations. With neither option, nothing is highlighted.
@@ -57,5 +58,6 @@
 - Delays with the most locations come first, then those with the greatest top of their range, then by their text. The routers at one end are sorted as they're written, with their owners. All text sorts by code point. Figures are exact, and a range with equal ends is one figure.
 - With `--delays`, the picture always has the list, after the shared stretches, and the tags' entry in the legend. An empty list is "None."
 - A listed leg has one tag, with the bottom of its range, even if it's drawn twice. The tag is at the start of one of its links, which leaves its gap if it has one. Of several links, it takes the one with the fewest traces. The columns move apart to make room, so a tag hides no card, no stretch's number and no other tag.
+- In the picture, a name with right-to-left characters or direction marks is put between Unicode's invisible isolate marks, on cards and in tooltips too. It's never split across lines, and a tab or a line break in it is a space. Sorting ignores the added marks, and `--text` has none.
 - `--text` always has the part on stretches, even with no slow trace, and never the parallel paths. A control character in a name is replaced, so each finding is one line.
 - With `--text` and `--out`, the picture is saved first. If that fails, no findings are printed.

@@ -1,5 +1,6 @@
 // The words on each node's card.
 import unicode
+import ./direction
 import ./routes { Place, Point, Sighting }
 import ./survey { Survey }
 import ./traces { Milliseconds }
@@ -96,7 +97,7 @@ fn router_card(known: Survey, node: Int, point: Point, names: [Text]) -> Card {
     for sighting in known.routes[route].sightings {
       if sighting.hop != hop or sighting.point != point { continue }
       reply = sighting.reply
-      host = if reply.host is some(name) { " ({name})" } else { "" }
+      host = if reply.host is some(name) { " ({direction.isolate(name)})" } else { "" }
       own_time = if is_alone or not reply.is_row_time { reply.time } else { none }
       lines.push("{names[route]}, hop {hop}: {reply.address}{host}, {time_text(own_time)}")
       seen.push(sighting)

@@ -4,7 +4,7 @@ import ./timings
 
 test "the delays are those of the plain model, in its words and its order" (seed: u32) {
   incident = incidents.timed(seed)
-  expect summary.delay_lines(incident.survey()) == timings.lines(incident)
+  expect summary.delay_lines(incident.survey(), :text) == timings.lines(incident)
 }
 
 // The tests that take a seed would still pass if the incidents became dull.

@@ -1,6 +1,7 @@
 // Draws the network itself as SVG: its bands, highlights, cards and traces.
 import markup
 import ./cards { Card }
+import ./direction { isolate }
 import ./layout { Box, Layout, Level, strand_pitch, text_inset }
 import ./strands { Strand, Style }
 import ./survey { Survey }
@@ -42,7 +43,7 @@ fn draw_bands(drawn: Layout) -> List<Html> {
       band_colors[(owners.find(band.owner) else panic("it was just added")) % band_colors.size]
     box = band.box
     parts.push("""
-      <g class="band" fill="{color}">{rectangle(box, 10)}<text class="owner" x="{box.left + 12}" y="{box.top + 19}">{band.owner}</text></g>
+      <g class="band" fill="{color}">{rectangle(box, 10)}<text class="owner" x="{box.left + 12}" y="{box.top + 19}">{isolate(band.owner)}</text></g>
 
       """)
   }
@@ -64,8 +65,9 @@ fn draw_highlights(known: Survey, drawn: Layout) -> List<Html> {
 
 fn draw_card(card: Card, box: Box) -> Html {
   x = box.left + text_inset
-  title: Html = "<text class=\"title\" x=\"{x}\" y=\"{box.top + 15}\">{card.title}</text>"
-  detail: Html = "<text class=\"detail\" x=\"{x}\" y=\"{box.top + 28}\">{card.detail}</text>"
+  title: Html = "<text class=\"title\" x=\"{x}\" y=\"{box.top + 15}\">{isolate(card.title)}</text>"
+  detail: Html =
+    "<text class=\"detail\" x=\"{x}\" y=\"{box.top + 28}\">{isolate(card.detail)}</text>"
   "<g class=\"card {card.kind.name}\"><title>{card.tooltip}</title>{rectangle(box, 6)}{title}{detail}</g>\n"
 }
 

@@ -1,8 +1,8 @@
 // Puts the whole SVG file together: a heading and a key, the diagram, and the findings below it.
 import markup
-import unicode/wrapping
 import ./cards
 import ./diagram
+import ./direction
 import ./layout { DelayTag, Layout, tag_inset, text_width }
 import ./summary
 import ./survey { Survey }
@@ -24,7 +24,7 @@ type Page { width: Int, y: Int = 0, parts: List<Html> = [] }
 pub fn svg(known: Survey) -> Text {
   faces = cards.describe(known)
   drawn = layout.arrange(known, faces)
-  heading = summary.heading(known)
+  heading = summary.heading(known, :picture)
   var page = Page { width: max(max(drawn.width, min_width), text_width(heading, 20)), y: 16 }
   page.parts.push("<text class=\"heading\" y=\"{page.y}\">{heading}</text>\n")
   page.y += 4
@@ -57,7 +57,7 @@ pub fn svg(known: Survey) -> Text {
 // Lines after the first are indented by `hanging` more.
 fn Page.add_paragraph(edit self, text: Str, indent: Int = 0, hanging: Int = 0) {
   room = F64(@width - indent - hanging)
-  for at, line in wrapping.at_spaces(text, room, part => F64(text_width(part, 12))) {
+  for at, line in direction.wrap(text, room, part => F64(text_width(part, 12))) {
     x = if at == 0 { indent } else { indent + hanging }
     @y += line_height
     @parts.push("<text x=\"{x}\" y=\"{@y}\">{line}</text>\n")
@@ -134,10 +134,10 @@ fn Page.add_findings(edit self, known: Survey) {
   for at, stretch in known.suspects.stretches {
     @y += 2
     @parts.push(badge(at + 1, 10, @y + line_height - 4))
-    @add_paragraph(summary.stretch(known, stretch), indent: 28)
+    @add_paragraph(summary.stretch(known, stretch, :picture), indent: 28)
   }
 
-  if summary.delay_lines(known) is some(lines) {
+  if summary.delay_lines(known, :picture) is some(lines) {
     @add_subheading(summary.delays_title)
     for line in lines { @add_paragraph(line, hanging: 28) }
   }

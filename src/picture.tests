@@ -182,7 +182,7 @@ test "with --delays the list is always shown, between the stretches and the para
 
 test "a delay that's too long for the page runs on in indented lines" {
   long = sketch_survey(List<Str>.filled(60, "a z"), List.filled_by(60, at => at), delay_limit: 0)
-  expect Reading(svg(long)).delays == summary.delay_lines(long)
+  expect Reading(svg(long)).delays == summary.delay_lines(long, :text)
   expect svg(long).contains("adds 1 ms for 0, 1, 10, ")
   expect not svg(long).lines().any(line => line.contains(" adds ") and line.contains(", 59, "))
 }

@@ -3,6 +3,7 @@ import printf
 import ./cards
 import ./columns
 import ./delays { Delay, Range }
+import ./direction
 import ./parallels { Parallel }
 import ./routes { Place }
 import ./survey { Survey }
@@ -11,13 +12,22 @@ import ./suspects { Health, Stretch }
 pub const stretches_title = "Stretches that slow locations have in common"
 pub const delays_title = "Where the delay begins"
 
+// Where a sentence is going. The text has a name's exact characters, and the picture isolates it.
+pub type Medium = text | picture
+
+fn Medium.write(self, name: Str) -> Text {
+  if self == :picture { direction.isolate(name) } else { name }
+}
+
+fn Medium.list(self, names: [Text]) -> Text { names.map(name => @write(name)).join(", ") }
+
 // What --text prints.
 pub fn report(known: Survey) -> Text {
   found = known.suspects.stretches
-  numbered = List.filled_by(found.size, at => "{at + 1}. {stretch(known, found[at])}")
-  var lines: List<Text> = [heading(known), tally(known), "", stretches_title]
+  numbered = List.filled_by(found.size, at => "{at + 1}. {stretch(known, found[at], :text)}")
+  var lines: List<Text> = [heading(known, :text), tally(known), "", stretches_title]
   lines.append(or_none(numbered))
-  if delay_lines(known) is some(listed) {
+  if delay_lines(known, :text) is some(listed) {
     lines.append(["", delays_title])
     lines.extend(listed)
   }
@@ -30,12 +40,12 @@ fn or_none(take lines: List<Text>) -> List<Text> {
   if lines.is_empty() { ["None."] } else { lines }
 }
 
-pub fn heading(known: Survey) -> Text {
+pub fn heading(known: Survey, medium: Medium) -> Text {
   count = Set.of(known.routes.map(route => route.location)).size
   origins = "Routes from {count.with_noun("location", "locations")}"
   match routes.destinations(known.routes).keys() {
     [] => "{origins}, none of which arrived"
-    [only] => "{origins} to {cards.title(only)}"
+    [only] => "{origins} to {medium.write(cards.title(only))}"
     several => "{origins} to {several.size} destinations"
   }
 }
@@ -56,44 +66,56 @@ pub fn tally(known: Survey) -> Text {
   "{known.routes.size.with_noun("trace", "traces")}: {counts.join(", ")}.{caution}"
 }
 
-pub fn stretch(known: Survey, found: Stretch) -> Text {
+pub fn stretch(known: Survey, found: Stretch, medium: Medium) -> Text {
   links = found.links.map(link => known.network.links[link])
   sources = Set.of(links.map(link => link.from))
   targets = Set.of(links.map(link => link.to))
 
   // An arrow always means a direct link, so a stretch that forks is only named by its ends.
   course = if sources.size == links.size and targets.size == links.size {
-    ([links[0].from] + links.map(link => link.to)).map(node => name(known, node)).join(" → ")
+    ([links[0].from] + links.map(link => link.to))
+      .map(node => name(known, node, medium))
+      .join(" → ")
   } else {
-    "Paths from {names(known, sources.difference(targets))} to {names(known, targets.difference(sources))}"
+    starts = names(known, sources.difference(targets), medium)
+    "Paths from {starts} to {names(known, targets.difference(sources), medium)}"
   }
 
-  "{course}, used by {found.locations.size} of {slow_location_count(known)} slow locations: {found.locations.join(", ")}"
+  "{course}, used by {found.locations.size} of {slow_location_count(known)} slow locations: {medium.list(found.locations)}"
 }
 
 // The list of delays, in order, or none if it wasn't asked for.
-pub fn delay_lines(known: Survey) -> List<Text>? {
+pub fn delay_lines(known: Survey, medium: Medium) -> List<Text>? {
   ranked = (try known.delays)
-    .map(found => (-found.locations.size, -found.added.most, delay(known, found)))
+    .map(
+      found => (
+        (-found.locations.size, -found.added.most, delay(known, found, :text)),
+        delay(known, found, medium),
+      )
+    )
     .sorted()
-  or_none(ranked.map(((_, _, line)) => line))
+  or_none(ranked.map(((_, line)) => line))
 }
 
-fn delay(known: Survey, found: Delay) -> Text {
+fn delay(known: Survey, found: Delay, medium: Medium) -> Text {
   leg = found.leg
   silence = if leg.silent_hops > 0 { "{cards.gap_title(leg.silent_hops)} → " } else { "" }
-  course = "{leg_end(known, leg.from)} → {silence}{leg_end(known, leg.to)}"
+  course = "{leg_end(known, leg.from, medium)} → {silence}{leg_end(known, leg.to, medium)}"
   usual = if found.healthy is some(times) { " (healthy: {range(times)})" } else { "" }
-  "{course} adds {range(found.added)} for {found.locations.join(", ")}{usual}"
+  "{course} adds {range(found.added)} for {medium.list(found.locations)}{usual}"
 }
 
-fn leg_end(known: Survey, places: [Place]) -> Text {
-  written = places.map(place => {
-    owner = columns.place_owner(place, known.directory)
-    cards.title(place) + if owner is some(name) { " ({name})" } else { "" }
-  })
+fn leg_end(known: Survey, places: [Place], medium: Medium) -> Text {
+  places
+    .sorted_by(place => with_owner(known, place, :text))
+    .map(place => with_owner(known, place, medium))
+    .join(" or ")
+}
 
-  written.sorted().join(" or ")
+fn with_owner(known: Survey, place: Place, medium: Medium) -> Text {
+  title = medium.write(cards.title(place))
+  owner = columns.place_owner(place, known.directory) else return title
+  "{title} ({medium.write(owner)})"
 }
 
 fn range(times: Range) -> Text {
@@ -101,8 +123,10 @@ fn range(times: Range) -> Text {
   if times.least == times.most { "{least} ms" } else { "{least} to {cards.figure(times.most)} ms" }
 }
 
+// Only the picture lists these.
 pub fn parallel(known: Survey, found: Parallel) -> Text {
-  "{found.ways} paths split at {name(known, found.split)} and rejoin at {name(known, found.rejoin)}"
+  split = name(known, found.split, :picture)
+  "{found.ways} paths split at {split} and rejoin at {name(known, found.rejoin, :picture)}"
 }
 
 fn slow_location_count(known: Survey) -> Int {
@@ -114,8 +138,10 @@ fn slow_location_count(known: Survey) -> Int {
   locations.size
 }
 
-fn names(known: Survey, nodes: Set<Int>) -> Text {
-  nodes.map(node => name(known, node)).join(" or ")
+fn names(known: Survey, nodes: Set<Int>, medium: Medium) -> Text {
+  nodes.map(node => name(known, node, medium)).join(" or ")
 }
 
-fn name(known: Survey, node: Int) -> Text { cards.title(known.network.places[node]) }
+fn name(known: Survey, node: Int, medium: Medium) -> Text {
+  medium.write(cards.title(known.network.places[node]))
+}

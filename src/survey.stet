@@ -2,6 +2,7 @@
 part proofs/survey
 
 import ./delays { Delay }
+import ./direction
 import ./directory { Directory }
 import ./network { Link, Network }
 import ./parallels { Parallel }
@@ -160,9 +161,10 @@ fn routes_of(locations: [Location], listed: Directory) -> List<Route> {
   all
 }
 
-// The location's name, with a number if it has several traces.
+// The location's name as the picture has it, with a number if it has several traces.
 pub fn Survey.route_name(self, route: Int) -> Text {
   location = @routes[route].location
-  if @routes.count(other => other.location == location) == 1 { return location }
-  "{location} #{@routes[..route + 1].count(other => other.location == location)}"
+  name = direction.isolate(location)
+  if @routes.count(other => other.location == location) == 1 { return name }
+  "{name} #{@routes[..route + 1].count(other => other.location == location)}"
 }
