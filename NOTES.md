@@ -1,7 +1,7 @@
 # Notes
 
 ## Open questions about the spec
-- Should `--healthy` also cover a trace that didn't arrive, when another one did? Its ticket says that a named location's traces count as healthy, but this one would then clear links, against rule 8, and could hide the very fault that cut it off. So it stays unmeasured. Making it healthy would need an exception to rule 8.
+None.
 
 ## Rules that must always hold
 1. I can follow every trace from its location, left to right, through all of its hops in their recorded order.

@@ -121,3 +121,6 @@ None of these breaks README.md or NOTES.md, but each could mislead. I saw each o
 - The example picture, by eye in Chromium. Names with U+FFFE, U+FFFF and `]]>`.
 - `--out` as a link, a folder, /dev/stdout and the file behind /dev/stdin. The program's own SVG and the table given as traces. Limits such as `1e2`, `1,000` and `100ms`. Tables with stray quotes or bare CRs.
 - Size: a table of 1.2 million rows with 5,000 traces took 1.3 s. On a backbone that's crossed in both directions, to several servers, 5,000 traces took 0.8 s and 40,000 took 34 s. Such pictures grow quickly, though: 120 traces to 4 servers were 14,000 pixels wide.
+
+## Since then
+Bugs 1 to 4 are fixed, and so is point 10. The owner has settled point 8: that trace stays unmeasured.
