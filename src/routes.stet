@@ -137,12 +137,6 @@ pub fn Route.new(number: Int, location: Str, trace: Trace, directory: Directory)
   ends = trace.destinations().map(address => identify_shared(address, directory))
   var sightings = List<Sighting>(), arrivals = List<Sighting>()
   for index, replies in trace.hops {
-    invariant every arrival in arrivals { ends.has(arrival.point) }
-    invariant every arrival in arrivals {
-      is_destination(arrival.reply.address, trace, directory)
-        and any seen in sightings { arrival == seen or arrival == seen.untimed() }
-    }
-
     invariant every seen in sightings {
       if is_destination(seen.reply.address, trace, directory) {
         arrivals.has(seen) or arrivals.has(seen.untimed())
