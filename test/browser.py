@@ -99,9 +99,9 @@ shapes = [
 ]
 for seed in range(3):
     rng = random.Random(seed)
-    names = [shape.format(f"{seed}{number:02}") for number, shape in enumerate(shapes * 3)]
+    names = [shape.format(f"{seed}{number:02}") for number, shape in enumerate(shapes * 4)]
     rng.shuffle(names)
-    locations, routers, owners = names[:20], names[20:40], names[40:]
+    locations, routers, owners = names[:45], names[45:65], names[65:]
     rows = [f"198.51.100.{at},{name},{rng.choice(owners)}" for at, name in enumerate(routers)]
     write("t.csv", ["address,router,owner", *rows, f"203.0.113.80,{owners[0]},"])
 
@@ -123,3 +123,4 @@ for seed in range(3):
         shown = check(given, [*names, host, host[:17] + "…"])
         assert any("paths split at" in line for line in shown)
         assert any("used by" in line and "slow locations:" in line for line in shown)
+        assert any(line.endswith(",") for line in shown), "no list of locations wrapped"
