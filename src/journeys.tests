@@ -1,5 +1,5 @@
-// A plain model of what an incident's picture has to show. It's written from SPEC.md and NOTES.md,
-// and has to stay apart from the program's own code, so that one slip can't change both.
+// A plain model of what an incident's picture has to show. It's written from SPEC.md, README.md and
+// NOTES.md, and has to stay apart from the program's own code, so that one slip can't change both.
 import ./incidents { Host, Incident, Run, Site }
 
 // A location, a router or a gap. Two stops may share a card only if they're equal.

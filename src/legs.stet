@@ -74,7 +74,7 @@ pub fn measure(route: Route) -> List<Measurement> {
     }
   }
 
-  // Rule 10: a router that's merely slow to answer is never blamed.
+  // Rule 10: no leg adds less than 0, and the legs never total more than a later answer.
   claim every one in result { one.added >= 0 }
   claim every seen in route.sightings {
     if seen.reply.time is some(time) { total_up_to(seen.hop, result, route) <= time.units }

@@ -30,7 +30,7 @@ test "a leg adds the difference between its ends, and the location is at 0" {
   expect measured("a=1 b=21.5 z=30") == "0>a 1, a>b 20.5, b>z 8.5"
 }
 
-test "a router that answers late isn't blamed" {
+test "a hop's time counts only as far as the later answers bear it out" {
   expect measured("a=95 b=21 c=131 z=140") == "0>a 21, a>b 0, b>c 110, c>z 9"
   expect measured("a=1 b=250 c=240 z=15") == "0>a 1, a>b 14, b>c 0, c>z 0"
 }

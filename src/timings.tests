@@ -1,4 +1,4 @@
-// A plain model of the list of delays. It's written from the rules in NOTES.md, and has to stay
+// A plain model of the list of delays. It's written from README.md and NOTES.md, and has to stay
 // apart from the program's own code. All times are in microseconds.
 import ./incidents { Incident }
 import ./journeys { Journey, Stop }
