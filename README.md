@@ -1,36 +1,23 @@
 # pathmerge
 
-Merges saved route traces from many locations into one SVG diagram, to show what the slow locations have in common. Build it with `stet release -o out/pathmerge`, and try the example incident:
+When several of your locations slow down together, pathmerge shows what their routes have in common. It merges their saved route traces into one SVG picture, highlights the links that slow traces use and healthy ones don't, and says where the delay begins.
 
-    out/pathmerge example/*.txt --networks example/networks.csv --slow-over 100 -o incident.svg
-    out/pathmerge example/*.txt --networks example/networks.csv --slow warsaw,krakow,vienna,prague > incident.svg
+## Find the slow link
+**1. Save a trace from each location to your server.** Include healthy locations, since they clear the links that aren't at fault. Name each file after its location, and use either of these commands:
+
+    traceroute origin.example > warsaw.txt
+    mtr --report -w -n origin.example > vienna.txt
+
+Linux and BSD `traceroute` both work, and so do IPv4 and IPv6. mtr needs `-w`, and `-n` or `-b`, so that it prints whole addresses. A file may hold several runs.
+
+**2. Build the program, and run it on the files.** The folder example/ has traces from nine locations, and a table that names their routers. Run these commands from the top of the project:
+
+    stet release -o out/pathmerge
     out/pathmerge example/*.txt --networks example/networks.csv --slow-over 100 --delays 30 --text -o incident.svg
 
-## What it reads
-- **Traces.** Each file is one location, and is named after it. It holds one or more runs of Linux or BSD `traceroute`, or of `mtr --report -w` with `-n` or `-b`, so that it has whole addresses. IPv4 and IPv6 both work. A `$` prompt ends the trace above it, and another command's output is refused. So is an address alone on an unindented line, and a trace that ends its file in a bare address with no newline, since it may be cut off.
-- **`--networks`** is optional CSV with the columns `address,router,owner`. An address may be a network such as `192.0.2.0/24`, and the narrowest row wins. Addresses with the same `router` are aliases, and are drawn as one. Either `router` or `owner` may be blank, and a blank owner is filled in from a wider row. You can leave out one of those two columns, or add others for remarks, but not both: that looks like a misspelling, so it's refused, and the unknown columns are named.
-- **`--destination`** gives the servers' IP addresses, with commas between them, and may be repeated. It's for mtr and BSD traces, and any others with no heading that names their destination. Such a trace has then arrived only if one of these addresses, or an alias of one, answered, and only those answers give its time. An mtr row has one time for all of its routers, so that only counts if they're all destinations or their aliases. Without the option its destination is guessed from its last hop, so **a trace that was cut short looks as if it arrived**, and may count as healthy and clear the guilty links.
-- **`--slow`** names the slow locations, and **`--slow-over`** makes a trace slow if its quickest answer from the destination took more than that many milliseconds. You can use both. A trace that didn't arrive, and that `--slow` doesn't name, is *unmeasured* and clears no link. The exception is when no limit applies to it and no trace arrived at all: the server probably ignores probes, so it's healthy.
-- **`--healthy`** names the locations that you know are fine, such as distant ones: `--slow-over 100 --healthy sydney,perth`. Like `--slow`, it takes commas and may be repeated. The limit doesn't apply to their traces, which count as healthy and so clear the links that they use. Their cards still show their real times. **A trace that didn't arrive, when another did, stays unmeasured**, since the fault may be what cut it off. A name that isn't a location is refused, and so is one that `--slow` has too.
+This counts a trace as slow if it took over 100 ms, and lists each step that adds over 30 ms. If your own traces come from mtr or BSD, also give your server's address with `--destination`, since they don't record it.
 
-`--networks`, `--slow-over`, `--delays` and `--out` may each be given only once.
-
-It exits with 1 for a mistake in a file, 2 for a wrong option or a file that can't be read, and 3 if the picture can't be saved or the text can't be printed.
-
-## What it draws
-Each trace is a line of its own, from its location on the left to the destination on the right, through a band for each network's owner. Slow traces have warm colors and healthy ones cool. In a browser, point at a line to pick it out, or at a card to see each trace's hop number and time. Different routers that share an mtr row have no time of their own. Sentences run from left to right, even with names in Hebrew or Arabic.
-
-- A **dashed card** is a stretch of silent hops, with their number. Lines to and from it are dashed too.
-- A **yellow** link is used by a slow trace and by no healthy one. It's deep yellow if several slow locations use it. Those stretches are numbered and listed below the diagram, the most widely shared first.
-- **Split** and **rejoin** tags mark parallel paths, which are listed too.
-- A **thin line** joins two hops that were each answered by several routers, so that link may not exist.
-
-A private address that the table doesn't list, such as 10.200.0.1, may be a different router in every network. It's drawn as one router wherever it follows the same public or listed routers, with no silent hop between. Otherwise it belongs to its location alone, unless it's the destination. **That's a guess**, which a row in the table overrides: a listed address is one router everywhere. The same guess applies to 192.0.0.8, the dummy address of routers that have no IPv4 address. A row for exactly that address lists it, and a wider row that only gives an owner doesn't.
-
-## Where the delay begins
-**`--delays MS`** lists each *leg* that adds more than that many milliseconds to a slow trace. A leg goes from the location, or a hop that answered, to the next hop that answered, across any silence. In the picture, the list follows the shared stretches, and each listed leg has a tag such as **+110 ms** with the least of its listed delays.
-
-**`--text`** prints the findings in place of the picture, ready to send to a carrier. With `--out`, the picture is saved too. The third command above prints:
+**3. Read the answer.** The command saves the picture as incident.svg, and prints these findings:
 
     Routes from 9 locations to origin
     9 traces: 4 slow, 4 healthy, 1 unmeasured.
@@ -44,16 +31,63 @@ A private address that the table doesn't list, such as 10.200.0.1, may be a diff
     Where the delay begins
     nw-frankfurt (Northwind Transit) → nw-amsterdam (Northwind Transit) adds 110 to 114 ms for krakow, prague, vienna, warsaw
 
-If healthy traces have the same leg, its line ends with what it adds to them, as in `(healthy: 79.5 to 80 ms)`, which tells an ocean crossing from a fault.
+A *stretch* is a run of links that several slow locations use and no healthy trace does, and the most widely shared comes first. Here all four slow locations cross from Frankfurt to Amsterdam, and that link adds about 110 ms to each, so Northwind Transit is the carrier to call. One trace didn't reach the server, so it's *unmeasured* and clears no link. Read the [limits](#limits) before you send the findings on.
 
-The text adds no direction marks to names, so **a viewer may reorder right-to-left names**, such as Hebrew ones, and show a link backward. The picture keeps their order.
+## What the picture shows
+Open the picture in a browser. Each trace is a line of its own, from its location on the left to the destination on the right. It passes a card for each router, inside a band for that router's owner. Slow traces have warm colors, and healthy ones have cool colors. Point at a line to pick it out, or at a card to see each trace's hop number and time.
+
+- A **yellow** link is used by a slow trace and by no healthy one. It's deep yellow if several slow locations use it. Those stretches are numbered, and listed below the diagram.
+- A tag such as **+110 ms** marks a listed delay, and gives the bottom of its range.
+- A **dashed card** is a gap of silent hops, and gives their number. The lines to and from it are dashed too.
+- **Split** and **rejoin** tags mark parallel paths, which are also listed.
+- A **thin line** joins two hops that were each answered by several routers, so that link may not exist.
+
+## Options
+- **`--slow-over MS`** makes a trace slow if its quickest answer from the destination took longer than that. There's no built-in limit, which would blame distant locations.
+- **`--slow NAMES`** names the slow locations, as in `--slow warsaw,krakow`. You can use it with `--slow-over`. With neither option, nothing is highlighted.
+- **`--healthy NAMES`** names the locations that you know are fine, such as distant ones. The limit doesn't apply to their traces, which clear the links that they use. Their cards still show their real times. A trace that didn't arrive, when another did, stays unmeasured, since the fault may be what cut it off.
+- **`--destination ADDRESSES`** gives your servers' IP addresses, for the traces that have no heading to name theirs. Such a trace has then arrived only if one of these addresses, or an alias of one, answered. Without this option, its destination is guessed from its last hop.
+- **`--networks CSV`**, or `-n`, gives a table with the columns `address,router,owner`, such as example/networks.csv. An address may be a network such as `192.0.2.0/24`, and the narrowest row wins. Addresses with the same `router` are aliases, and are drawn as one. Either `router` or `owner` may be blank, and a blank owner is filled in from a wider row. Further columns may hold remarks.
+- **`--delays MS`** lists where a slow trace loses more than that, as the next section explains.
+- **`--out SVG`**, or `-o`, saves the picture, which is otherwise printed.
+- **`--text`** prints the findings in place of the picture. With `--out`, the picture is saved too.
+
+`--slow`, `--healthy` and `--destination` take lists with commas, and may be repeated.
+
+The program exits with 1 for a mistake in a file, 2 for a wrong option or a file that can't be read, and 3 if the picture can't be saved or the text can't be printed. [NOTES.md](NOTES.md) has the rules for odd input.
+
+## Where the delay begins
+A *leg* goes from the location, or a hop that answered, to the next hop that answered, across any silence. `--delays` lists each leg that adds more than its limit to a slow trace. If healthy traces have the same leg, its line ends with what it adds to them, as in `(healthy: 79.5 to 80 ms)`, which tells an ocean crossing from a fault.
 
 Busy routers answer late, so a hop's time only counts as far as it lasts: it's the least of its own quickest answer, every later hop's and the destination's. No leg starts or ends at a hop that has no time, and if the destination gave none, no leg ends at the last timed hop either.
 
-**Times are round trips, so the delay may be on the way back**, along a path that the traces don't show.
+## Limits
+**These can hide the guilty link,** since one healthy trace clears every link that it uses:
+- One quick answer makes a trace healthy, as with 141, 99 and 400 ms under `--slow-over 100`. Loss doesn't count, even at 90%.
+- If a file also has a quick run from before the incident, that run clears its path for every location.
+- Without `--destination`, an mtr or BSD trace that was cut short looks as if it arrived, and may be healthy. So does one that loops between a router and a silent hop.
+- If one `--destination` lies on the way to another, as a gateway at 10.0.0.1 may, the nearer one gives the trace its time.
+- If Best is an mtr report's last column, a file that's cut off inside that figure gives a shorter time.
+- `--healthy` on a location that does cross the fault clears it for everyone, though `--delays` still lists the leg. If no trace arrived and there's no `--slow-over`, so does any location that `--slow` doesn't name, since the server is taken to ignore probes.
+- A trace counts as using every link from the routers of one hop to those of the next. Where both hops have several, a link that doesn't exist can clear a real one.
+- Which private addresses are one router is a guess. An unlisted one is shared wherever it follows the same public or listed routers, and otherwise belongs to its location. So after a silent hop, a location's traces share it even if they're in different carriers' networks, and the table can't tell them apart.
 
-## What's proved, and what isn't
-The proofs cover the steps between reading the files and drawing the picture. They hold for the runs that finish, and don't rule out a panic.
+**These can put the blame in the wrong place:**
+- Times are round trips, so the delay may be on the way back, along a path that the traces don't show.
+- A router that answers late just before a real delay takes part of the blame. Hops at 1, 65 and 99 ms are listed as adding 64 and 34 ms, though the second may truly be 5 ms away. A destination that's slow to answer puts the blame on the last leg.
+- A link that may not exist can be highlighted. The picture draws it thin, but the text states it as a fact.
+- A listed private address is one router everywhere. So a row that only gives an owner to 10.0.0.0/8 merges every location's 10.0.0.1, and shows a shared link that isn't there. 0.0.0.0, ::1 and fec0::/10 count as public addresses, and merge in the same way.
+- A stretch that forks is named by its ends alone, as in "Paths from A to D", which may describe a healthy path too.
+- A viewer may reorder right-to-left names in the text, such as Hebrew ones, and show a link backward. The picture keeps their order.
+
+**These are smaller:**
+- The heading leaves out a server that no trace reached.
+- `--slow` and `--healthy` can't name a location that has a comma in its name.
+- Only a prompt that begins with `$` as a word of its own is understood. One such as `me@host:~$` is refused, and one that begins with `#` is skipped as a comment, so it doesn't end a trace.
+- 3,000 locations take about two seconds, but the picture is then too tall to be of much use.
+
+## What's proved, and what's only tested
+The proofs cover the steps between reading the files and drawing the picture. They hold for the runs that finish, and don't rule out a panic. They show that the rules are followed, so the limits above still apply.
 - **Hops.** Every trace keeps each of its hops, once and in order, with just the routers that answered. Each silent stretch is one gap, with its true length and the routers at its ends. Silence at the end of a trace is never shared with another trace.
 - **Routers.** Two different addresses are one router exactly when the table gives them the same router name. One address is the same router everywhere, unless it's private and unlisted.
 - **Unlisted private addresses.** Such an address goes by the last public or listed routers before it. If there are none, or a silent hop lies between, it goes by its location. Two hops with that address are one router exactly when they go by the same routers, or the same location. A destination is the exception: it's one router in all the traces that are headed for it.
@@ -67,13 +101,11 @@ The proofs cover the steps between reading the files and drawing the picture. Th
 - **Legs.** A leg adds the difference between the times at its ends, counted as in "Where the delay begins", and is measured exactly when both ends have such a time. No leg adds less than 0. A trace's legs up to any hop never total more than an answer from that hop, a later one or the destination. A leg across silence has its true number of silent hops, so it's never taken for a direct one.
 - **Delays.** A leg is listed, once, exactly when it adds more than `--delays` to a slow trace. Its range and its locations cover just those cases, and its healthy range covers just the healthy traces that have the leg. Its tag is assigned to a link into the leg's end: from a gap of the right length if it crosses silence, and otherwise from its start.
 
-**A trace counts as using every link from the routers of one hop to those of the next.** Where both hops have several routers, a link that doesn't exist may be highlighted, or may clear a real one. The proofs don't rule that out.
-
 **The rules above rely on these steps, which are only tested:**
-- Reading the files and options, and collecting each answer's router, hop and time. That includes ending a trace at a prompt, and marking an mtr row's time as shared by its routers.
-- Finding an address's router name and owner in the table, and telling whether it's private.
-- Giving a trace the addresses from `--destination`, or guessing its destination.
-- Treating a hop's routers alike in whatever order they answered, so that equal gaps, private addresses and legs do merge, and the order of an mtr row changes no finding.
+- The program reads the files and options, and collects each answer's router, hop and time. That includes ending a trace at a prompt, and marking an mtr row's time as shared by its routers.
+- It finds an address's router name and owner in the table, and tells whether it's private.
+- It gives a trace the addresses from `--destination`, or guesses its destination.
+- It treats a hop's routers alike in whatever order they answered, so that equal gaps, private addresses and legs do merge, and the order of an mtr row changes no finding.
 
 That the links form no cycle is checked on every run, and that each runs from left to right is checked whenever a picture is drawn.
 
@@ -81,4 +113,6 @@ That the links form no cycle is checked on every run, and that each runs from le
 
 If Chromium is installed, a script measures where it puts each character of pictures with right-to-left names. It sets their tooltips as ordinary text, since it can't measure a real one.
 
-A script runs 500 locations, with and without `--delays`. 3,000 take about two seconds, though the picture is then too tall to be of much use.
+A script runs 500 locations, with and without `--delays`.
+
+To check all of this, run `stet prove --thorough` and then `stet test --thorough --scripts`.
