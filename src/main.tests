@@ -1,6 +1,11 @@
 // These tests run the real main on a simulated machine.
 import random
 import server/scenarios { CommandResult, check_all_or_nothing, read_file, run_command, write_file }
+import ./commands/samples {
+  check_clears_nothing, cut_off_hops, draw_three, europe, mtr_heading, none_healthy, none_slow,
+  refusal, report, slow_hops, slow_link, slow_mtr_report, traceroute, transit_delay, world,
+  write_trace, write_transit_incident,
+}
 import ./incidents { Incident }
 import ./readings { Reading }
 import ./timings
@@ -19,10 +24,6 @@ fn with_tool(scene: fn()) {
     ("nets.csv", networks),
   ]
   scenarios.run(main, autostart: false, files: files, scene)
-}
-
-fn refusal(exit_code: u8, message: Str) -> CommandResult {
-  CommandResult { exit_code, stderr: "pathmerge: {message}\n" }
 }
 
 test "prints or saves the same picture, whatever the order of the files" with scenarios {
@@ -72,24 +73,11 @@ test "the text and the picture give the same findings, from files in any order" 
   seen = Reading(svg)
   expect seen.delays == timings.lines(incident)
 
-  var stretches =
+  stretches =
     seen.stretches.map(line => line.cut(' ')).map(((number, rest)) => "{number}. {rest else ""}")
-  if stretches.is_empty() { stretches.push("None.") }
   with_tool(() => {
-    expect run_command("{write_incident(incident, seed)} --text -o out.svg") == CommandResult {
-      stdout: """
-        {seen.heading}
-        {seen.tally}
-
-        Stretches that slow locations have in common
-        {stretches.join("\n")}
-
-        Where the delay begins
-        {seen.delays.join("\n")}
-
-        """,
-    }
-
+    expect run_command("{write_incident(incident, seed)} --text -o out.svg")
+      == report(seen.heading, seen.tally, stretches, seen.delays)
     expect read_file("out.svg") == svg
   })
 }
@@ -144,31 +132,8 @@ test "one file can't count as two locations" with scenarios {
   })
 }
 
-// A trace with no heading, from its own first router through the link that adds 120 ms.
-fn slow_trace(first: Str) -> Text {
-  "1 {first} 1 ms\n2 198.51.100.1 10 ms\n3 198.51.100.9 130 ms\n4 203.0.113.80 140 ms\n"
-}
-
-// Returns the picture of the locations a, b and c.
-fn draw_three(a: Str, b: Str, c: Str, options: Str) -> Text {
-  write_file("a.txt", a)
-  write_file("b.txt", b)
-  write_file("c.txt", c)
-  expect run_command("a.txt b.txt c.txt {options} -o out.svg") == CommandResult {}
-  read_file("out.svg") else panic("it was saved")
-}
-
-// Beside the slow traces a and b, the trace c has to be unmeasured, and to clear nothing.
-fn check_clears_nothing(c: Str, options: Str) {
-  svg = draw_three(slow_trace("192.0.2.1"), slow_trace("192.0.2.2"), c, options)
-  expect svg.contains(">Routes from 3 locations to 203.0.113.80<")
-  expect svg.contains("2 slow, 1 unmeasured.")
-  expect Reading(svg).stretches
-    == ["1 198.51.100.1 → 198.51.100.9 → 203.0.113.80, used by 2 of 2 slow locations: a, b"]
-}
-
 test "with --destination, a trace that was cut short clears no link" with scenarios {
-  cut_short = "1 192.0.2.3 1 ms\n2 198.51.100.1 10 ms\n3 198.51.100.9 90 ms\n"
+  cut_short = traceroute(["198.51.100.1  5 ms", "198.51.100.9  90 ms"], has_heading: false)
   with_tool(() => check_clears_nothing(cut_short, "--slow-over 100 --destination 203.0.113.80"))
 }
 
@@ -180,53 +145,32 @@ test "--destination takes only IP addresses" with scenarios {
   })
 }
 
-const origin_heading = "traceroute to origin.example (203.0.113.80), 30 hops max, 60 byte packets\n"
-
-// A trace that falls silent one hop short of its destination.
-fn cut_off_trace(first: Str) -> Text {
-  "{origin_heading}1 {first} 1 ms\n2 198.51.100.1 10 ms\n3 198.51.100.9 130 ms\n4 * * *\n5 * * *\n"
-}
-
 test "a location that's cut off clears no link, though --slow doesn't name it" with scenarios {
-  with_tool(() => check_clears_nothing(cut_off_trace("192.0.2.3"), "--slow a,b"))
+  with_tool(() => check_clears_nothing(traceroute(cut_off_hops), "--slow a,b"))
 }
 
 test "if no trace arrived, one that --slow doesn't name is still healthy" with scenarios {
   with_tool(() => {
-    svg = draw_three(
-      cut_off_trace("192.0.2.1"),
-      cut_off_trace("192.0.2.2"),
-      cut_off_trace("192.0.2.3"),
-      "--slow a,b",
-    )
+    svg = draw_three(traceroute(cut_off_hops), traceroute(cut_off_hops), "--slow a,b")
     expect svg.contains("2 slow, 1 healthy.") and Reading(svg).stretches.is_empty()
   })
 }
 
-// A slow trace that passes a private address at its own end, and another in its carrier's network.
-fn carried_trace(first: Str) -> Text {
-  """
-    {origin_heading}1 10.0.0.1 0.4 ms
-    2 {first} 1 ms
-    3 198.51.100.1 10 ms
-    4 10.200.0.1 120 ms
-    5 198.51.100.9 130 ms
-    6 203.0.113.80 140 ms
-    """
-}
-
 test "a carrier's private hop doesn't hide a shared stretch" with scenarios {
-  healthy = """
-    {origin_heading}1 10.0.0.1 0.4 ms
-    2 192.0.2.3 1 ms
-    3 10.200.0.1 5 ms
-    4 198.51.100.9 30 ms
-    5 203.0.113.80 40 ms
-    """
+  // Each trace passes a private address at its own end, and another in its carrier's network.
+  carried: List<Text> = [
+    "198.51.100.1 10 ms",
+    "10.200.0.1 120 ms",
+    "198.51.100.9 130 ms",
+    "203.0.113.80 140 ms",
+  ]
+  healthy: List<Text> = ["10.200.0.1 5 ms", "198.51.100.9 30 ms", "203.0.113.80 40 ms"]
   with_tool(() => {
-    seen = Reading(
-      draw_three(carried_trace("192.0.2.1"), carried_trace("192.0.2.2"), healthy, "--slow-over 100")
-    )
+    write_trace("a", ["10.0.0.1 0.4 ms", "192.0.2.1 1 ms"] + carried)
+    write_trace("b", ["10.0.0.1 0.4 ms", "192.0.2.2 1 ms"] + carried)
+    write_trace("c", ["10.0.0.1 0.4 ms", "192.0.2.3 1 ms"] + healthy)
+    expect run_command("a.txt b.txt c.txt --slow-over 100 -o out.svg") == CommandResult {}
+    seen = Reading(read_file("out.svg") else panic("it was saved"))
     expect seen.stretches
       == ["1 198.51.100.1 → 10.200.0.1 → 198.51.100.9, used by 2 of 2 slow locations: a, b"]
     expect seen.cards.count(card => card.title == "10.0.0.1") == 3
@@ -236,7 +180,7 @@ test "a carrier's private hop doesn't hide a shared stretch" with scenarios {
 
 test "a misspelled column is refused, and a column of remarks isn't" with scenarios {
   with_tool(() => {
-    write_file("a.txt", slow_trace("192.0.2.1"))
+    write_file("a.txt", traceroute(slow_hops, has_heading: false))
     write_file("t.csv", "address,routers,owner\n198.51.100.1,fra,Transit\n")
     expect run_command("a.txt --networks t.csv")
       == refusal(1, `t.csv:1: expected the heading address,router,owner, but found "routers"`)
@@ -250,65 +194,28 @@ test "a misspelled column is refused, and a column of remarks isn't" with scenar
 
 test "an mtr row that lost every probe isn't an answer in 0 ms" with scenarios {
   lost = """
-    HOST: edge Loss% Snt Last Avg Best Wrst StDev
-     1.|-- 192.0.2.3 0.0% 10 1.0 1.0 1.0 1.0 0.0
-     2.|-- 198.51.100.1 0.0% 10 9.0 9.0 9.0 9.0 0.0
-     3.|-- 198.51.100.9 0.0% 10 130.0 130.0 130.0 130.0 0.0
-     4.|-- 203.0.113.80 100.0 10 0.0 0.0 0.0 0.0 0.0
+    {mtr_heading}  1.|-- 198.51.100.1  0.0% 10 5.0 5.0 5.0 5.0 0.0
+      2.|-- 198.51.100.9  0.0% 10 150.0 150.0 150.0 150.0 0.0
+      3.|-- 203.0.113.80 100.0 10 0.0 0.0 0.0 0.0 0.0
     """
   with_tool(() => check_clears_nothing(lost, "--slow-over 100"))
 }
 
-// Writes a trace to the origin, with a hop for each item, such as "192.0.2.1 1 ms".
-fn write_trace(location: Str, hops: [Str]) {
-  lines = List.filled_by(hops.size, at => " {at + 1}  {hops[at]}\n")
-  write_file("{location}.txt", "{origin_heading}{lines.join("")}")
-}
-
-// The slow locations a and b reach fra by different aliases, and a's first router answers late.
-// Returns the arguments that name all of the files.
-fn write_transit_incident() -> Text {
-  write_trace("a", [
-    "192.0.2.1  95 ms",
-    "198.51.100.1  21 ms",
-    "198.51.100.9  131 ms",
-    "203.0.113.80  140 ms",
-  ])
-  write_trace("b", [
-    "192.0.2.2  2 ms",
-    "198.51.100.2  20 ms",
-    "198.51.100.9  132.5 ms",
-    "203.0.113.80  141 ms",
-  ])
-  write_trace("c", ["192.0.2.3  1 ms", "198.51.100.9  10 ms", "203.0.113.80  19 ms"])
-  write_file(
-    "t.csv",
-    """
-      address,router,owner
-      192.0.2.0/24,,Access
-      198.51.100.0/24,,Transit
-      198.51.100.1,fra,
-      198.51.100.2,fra,
-      198.51.100.9,ams,
-      """,
-  )
-  "a.txt b.txt c.txt --networks t.csv --slow-over 100"
-}
-
-const transit_findings = """
-  Routes from 3 locations to 203.0.113.80
-  3 traces: 2 slow, 1 healthy.
-
-  Stretches that slow locations have in common
-  1. fra → ams, used by 2 of 2 slow locations: a, b
-
-  """
-
 test "--text prints the findings, and with --out the picture is saved too" with scenarios {
   with_tool(() => {
-    arguments = write_transit_incident()
-    expect run_command("{arguments} --text{each("", " -o out.svg")}")
-      == CommandResult { stdout: transit_findings }
+    write_transit_incident()
+    arguments = "{europe} --slow-over 100"
+    expect run_command("{arguments} --text{each("", " -o out.svg")}") == CommandResult {
+      stdout: """
+        Routes from 3 locations to 203.0.113.80
+        3 traces: 2 slow, 1 healthy.
+
+        Stretches that slow locations have in common
+        1. fra → ams, used by 2 of 2 slow locations: krakow, warsaw
+
+        """,
+    }
+
     expect run_command("{arguments} --text -o saved.svg").exit_code == 0
     expect read_file("saved.svg") == run_command(arguments).stdout
   })
@@ -326,24 +233,23 @@ test "names can't add lines or escape codes to the text" with scenarios {
   with_tool(() => {
     write_file("a.txt", "1 192.0.2.1 1 ms")
     write_file("b.csv", "address,router\n192.0.2.1,\"one\ntwo\u{1b}[2J\"")
-    expect run_command("a.txt -n b.csv --text").stdout == """
-      Routes from 1 location to one\u{fffd}two\u{fffd}[2J
-      1 trace: 1 healthy. With no slow trace, nothing is highlighted.
-
-      Stretches that slow locations have in common
-      None.
-
-      """
+    expect run_command("a.txt -n b.csv --text") == report(
+      "Routes from 1 location to one\u{fffd}two\u{fffd}[2J",
+      "1 trace: 1 healthy. {none_slow}",
+    )
   })
 }
 
-const transit_delay = "fra (Transit) → ams (Transit) adds 110 to 112.5 ms for a, b"
-
-test "--delays names the one leg that adds the time, and not a router that answers late"
-    with scenarios {
+test "--delays names and tags the one leg whose added time lasts" with scenarios {
   with_tool(() => {
-    expect run_command("{write_transit_incident()} --text --delays 30 -o out.svg")
-      == CommandResult { stdout: "{transit_findings}\nWhere the delay begins\n{transit_delay}\n" }
+    write_transit_incident()
+    expect run_command("{europe} --slow-over 100 --text --delays 30 -o out.svg")
+      == report(
+        "Routes from 3 locations to 203.0.113.80",
+        "3 traces: 2 slow, 1 healthy.",
+        stretches: ["1. fra → ams, used by 2 of 2 slow locations: krakow, warsaw"],
+        delays: [transit_delay],
+      )
     svg = read_file("out.svg") else panic("it was saved")
     expect svg.contains(">{transit_delay}<")
 
@@ -377,21 +283,12 @@ test "gaps of different lengths are different legs, and healthy traces give a ra
     ])
     write_trace("c", ["198.51.100.17  4 ms", "198.51.100.9  8 ms", "203.0.113.80  87.5 ms"])
     write_trace("d", ["198.51.100.17  4 ms", "198.51.100.9  9 ms", "203.0.113.80  89 ms"])
-    expect run_command("a.txt b.txt c.txt d.txt --slow a,b --text --delays 20") == CommandResult {
-      stdout: """
-        Routes from 4 locations to 203.0.113.80
-        4 traces: 2 slow, 2 healthy.
-
-        Stretches that slow locations have in common
-        None.
-
-        Where the delay begins
-        198.51.100.9 → 203.0.113.80 adds 80 to 81 ms for a, b (healthy: 79.5 to 80 ms)
-        198.51.100.1 → 1 silent hop → 198.51.100.9 adds 100 ms for b
-        198.51.100.1 → 2 silent hops → 198.51.100.9 adds 90 ms for a
-
-        """,
-    }
+    expect run_command("a.txt b.txt c.txt d.txt --slow a,b --text --delays 20")
+      == report("Routes from 4 locations to 203.0.113.80", "4 traces: 2 slow, 2 healthy.", delays: [
+        "198.51.100.9 → 203.0.113.80 adds 80 to 81 ms for a, b (healthy: 79.5 to 80 ms)",
+        "198.51.100.1 → 1 silent hop → 198.51.100.9 adds 100 ms for b",
+        "198.51.100.1 → 2 silent hops → 198.51.100.9 adds 90 ms for a",
+      ])
   })
 }
 
@@ -404,22 +301,18 @@ test "a leg has to add more than the limit, and differs from one with more route
       "198.51.100.9  90 ms  198.51.100.1  52 ms",
       "203.0.113.80  72.001 ms",
     ])
-    expect run_command("b.txt a.txt --slow a,b --text --delays 20") == CommandResult {
-      stdout: """
-        Routes from 2 locations to 203.0.113.80
-        2 traces: 2 slow. With no healthy trace to compare, all that the slow ones use is highlighted.
-
-        Stretches that slow locations have in common
-        1. 198.51.100.9 → 203.0.113.80, used by 2 of 2 slow locations: a, b
-
-        Where the delay begins
-        192.0.2.1 → 198.51.100.1 or 198.51.100.9 adds 50 ms for a
-        198.51.100.9 → 203.0.113.80 adds 50 ms for b
-        b → 192.0.2.2 adds 50 ms for b
-        198.51.100.1 or 198.51.100.9 → 203.0.113.80 adds 20.001 ms for a
-
-        """,
-    }
+    expect run_command("b.txt a.txt --slow a,b --text --delays 20")
+      == report(
+        "Routes from 2 locations to 203.0.113.80",
+        "2 traces: 2 slow. {none_healthy}",
+        stretches: ["1. 198.51.100.9 → 203.0.113.80, used by 2 of 2 slow locations: a, b"],
+        delays: [
+          "192.0.2.1 → 198.51.100.1 or 198.51.100.9 adds 50 ms for a",
+          "198.51.100.9 → 203.0.113.80 adds 50 ms for b",
+          "b → 192.0.2.2 adds 50 ms for b",
+          "198.51.100.1 or 198.51.100.9 → 203.0.113.80 adds 20.001 ms for a",
+        ],
+      )
   })
 }
 
@@ -434,23 +327,16 @@ test "if nothing arrived, the last timed hop is neither blamed nor compared" wit
     ])
     write_trace("b", ["192.0.2.1  1 ms", "198.51.100.1  3 ms", "198.51.100.9  4 ms", "* * *"])
     write_trace("c", ["192.0.2.1  1 ms", "198.51.100.1  200 ms", "* * *"])
-    expect run_command("a.txt b.txt c.txt --slow a --text --delays 20") == CommandResult {
-      stdout: """
-        Routes from 3 locations, none of which arrived
-        3 traces: 1 slow, 2 healthy.
-
-        Stretches that slow locations have in common
-        None.
-
-        Where the delay begins
-        192.0.2.1 → 198.51.100.1 adds 60 ms for a (healthy: 2 ms)
-
-        """,
-    }
+    expect run_command("a.txt b.txt c.txt --slow a --text --delays 20")
+      == report(
+        "Routes from 3 locations, none of which arrived",
+        "3 traces: 1 slow, 2 healthy.",
+        delays: ["192.0.2.1 → 198.51.100.1 adds 60 ms for a (healthy: 2 ms)"],
+      )
   })
 }
 
-test "late answers and unmeasured traces list no delay" with scenarios {
+test "times that don't last, and unmeasured traces, list no delay" with scenarios {
   with_tool(() => {
     write_trace("a", [
       "192.0.2.1  1 ms",
@@ -459,19 +345,11 @@ test "late answers and unmeasured traces list no delay" with scenarios {
       "203.0.113.80  15 ms",
     ])
     write_trace("b", ["192.0.2.2  1 ms", "198.51.100.1  100 ms", "198.51.100.9  101 ms", "* * *"])
-    expect run_command("a.txt b.txt --slow a --text --delays 20") == CommandResult {
-      stdout: """
-        Routes from 2 locations to 203.0.113.80
-        2 traces: 1 slow, 1 unmeasured. With no healthy trace to compare, all that the slow ones use is highlighted.
-
-        Stretches that slow locations have in common
-        None.
-
-        Where the delay begins
-        None.
-
-        """,
-    }
+    expect run_command("a.txt b.txt --slow a --text --delays 20") == report(
+      "Routes from 2 locations to 203.0.113.80",
+      "2 traces: 1 slow, 1 unmeasured. {none_healthy}",
+      delays: [],
+    )
   })
 }
 
@@ -485,68 +363,18 @@ test "--delays is read like --slow-over" with scenarios {
   })
 }
 
-// The fault between fra and ams slows krakow and warsaw, while sydney and perth are just far away.
-// Returns the arguments that name all of the files.
-fn write_worldwide_incident() -> Text {
-  write_trace("krakow", [
-    "192.0.2.1  1 ms",
-    "198.51.100.1  21 ms",
-    "198.51.100.9  131 ms",
-    "203.0.113.80  140 ms",
-  ])
-  write_trace("warsaw", [
-    "192.0.2.2  2 ms",
-    "198.51.100.1  20 ms",
-    "198.51.100.9  132.5 ms",
-    "203.0.113.80  141 ms",
-  ])
-  write_trace("dublin", ["192.0.2.3  1 ms", "198.51.100.9  10 ms", "203.0.113.80  19 ms"])
-  write_trace("sydney", [
-    "192.0.2.4  1 ms",
-    "198.51.100.33  2 ms",
-    "198.51.100.41  152 ms",
-    "203.0.113.80  170 ms",
-  ])
-  write_trace("perth", [
-    "192.0.2.5  20 ms",
-    "198.51.100.33  45 ms",
-    "198.51.100.41  196 ms",
-    "203.0.113.80  215 ms",
-  ])
-  write_file(
-    "t.csv",
-    """
-      address,router,owner
-      192.0.2.0/24,,Access
-      198.51.100.0/24,,Transit
-      198.51.100.1,fra,
-      198.51.100.9,ams,
-      198.51.100.33,syd,
-      198.51.100.41,lax,
-      """,
-  )
-  "krakow.txt warsaw.txt dublin.txt sydney.txt perth.txt -n t.csv"
-}
-
-const worldwide_options = "--slow-over 100 --text --delays 30"
+const report_options = "--slow-over 100 --text --delays 30"
 
 test "with --healthy, distant locations show their real times and accuse no link" with scenarios {
   with_tool(() => {
-    files = write_worldwide_incident()
-    expect run_command("{files} {worldwide_options} --healthy sydney,perth -o out.svg")
-      == CommandResult {
-        stdout: """
-          Routes from 5 locations to 203.0.113.80
-          5 traces: 2 slow, 3 healthy.
-
-          Stretches that slow locations have in common
-          1. fra → ams, used by 2 of 2 slow locations: krakow, warsaw
-
-          Where the delay begins
-          fra (Transit) → ams (Transit) adds 110 to 112.5 ms for krakow, warsaw
-
-          """,
-      }
+    write_transit_incident()
+    expect run_command("{world} {report_options} --healthy sydney,perth -o out.svg")
+      == report(
+        "Routes from 5 locations to 203.0.113.80",
+        "5 traces: 2 slow, 3 healthy.",
+        stretches: ["1. fra → ams, used by 2 of 2 slow locations: krakow, warsaw"],
+        delays: [transit_delay],
+      )
 
     seen = Reading(read_file("out.svg") else panic("it was saved"))
     for (name, detail) in [("sydney", "healthy, 170 ms"), ("perth", "healthy, 215 ms")] {
@@ -561,82 +389,60 @@ test "with --healthy, distant locations show their real times and accuse no link
 
 test "a location that --healthy names gives the others a range to compare" with scenarios {
   with_tool(() => {
-    expect run_command("{write_worldwide_incident()} {worldwide_options} --healthy sydney")
-      == CommandResult {
-        stdout: """
-          Routes from 5 locations to 203.0.113.80
-          5 traces: 3 slow, 2 healthy.
-
-          Stretches that slow locations have in common
-          1. fra → ams, used by 2 of 3 slow locations: krakow, warsaw
-
-          Where the delay begins
-          fra (Transit) → ams (Transit) adds 110 to 112.5 ms for krakow, warsaw
-          syd (Transit) → lax (Transit) adds 151 ms for perth (healthy: 150 ms)
-
-          """,
-      }
+    write_transit_incident()
+    expect run_command("{world} {report_options} --healthy sydney")
+      == report(
+        "Routes from 5 locations to 203.0.113.80",
+        "5 traces: 3 slow, 2 healthy.",
+        stretches: ["1. fra → ams, used by 2 of 3 slow locations: krakow, warsaw"],
+        delays: [
+          transit_delay,
+          "syd (Transit) → lax (Transit) adds 151 ms for perth (healthy: 150 ms)",
+        ],
+      )
   })
 }
 
 test "--healthy may be repeated, and may name a location twice" with scenarios {
   with_tool(() => {
-    files = write_worldwide_incident()
-    expect run_command("{files} {worldwide_options} --healthy warsaw --healthy warsaw,dublin")
-      == CommandResult {
-        stdout: """
-          Routes from 5 locations to 203.0.113.80
-          5 traces: 3 slow, 2 healthy.
-
-          Stretches that slow locations have in common
-          1. syd → lax → 203.0.113.80, used by 2 of 3 slow locations: perth, sydney
-
-          Where the delay begins
-          syd (Transit) → lax (Transit) adds 150 to 151 ms for perth, sydney
-          fra (Transit) → ams (Transit) adds 110 ms for krakow (healthy: 112.5 ms)
-
-          """,
-      }
+    write_transit_incident()
+    expect run_command("{world} {report_options} --healthy warsaw --healthy warsaw,dublin")
+      == report(
+        "Routes from 5 locations to 203.0.113.80",
+        "5 traces: 3 slow, 2 healthy.",
+        stretches: ["1. syd → lax → 203.0.113.80, used by 2 of 3 slow locations: perth, sydney"],
+        delays: [
+          "syd (Transit) → lax (Transit) adds 150 to 151 ms for perth, sydney",
+          "fra (Transit) → ams (Transit) adds 110 ms for krakow (healthy: 112.5 ms)",
+        ],
+      )
   })
 }
 
 test "--healthy covers each of a location's traces, and goes with --slow" with scenarios {
   with_tool(() => {
-    _ = write_worldwide_incident()
+    write_transit_incident()
     first = read_file("sydney.txt") else panic("it was written")
-    second = "1 192.0.2.4 1 ms\n2 198.51.100.33 2 ms\n3 198.51.100.41 80 ms\n4 203.0.113.80 98 ms\n"
-    write_file("sydney.txt", "{first}{origin_heading}{second}")
+    second = traceroute([
+      "192.0.2.4 1 ms",
+      "198.51.100.33 2 ms",
+      "198.51.100.41 80 ms",
+      "203.0.113.80 98 ms",
+    ])
+    write_file("sydney.txt", first + second)
     files = "sydney.txt perth.txt dublin.txt -n t.csv"
-    expect run_command("{files} {worldwide_options} --slow dublin --healthy sydney")
-      == CommandResult {
-        stdout: """
-          Routes from 3 locations to 203.0.113.80
-          4 traces: 2 slow, 2 healthy.
-
-          Stretches that slow locations have in common
-          None.
-
-          Where the delay begins
-          syd (Transit) → lax (Transit) adds 151 ms for perth (healthy: 78 to 150 ms)
-
-          """,
-      }
+    expect run_command("{files} {report_options} --slow dublin --healthy sydney")
+      == report("Routes from 3 locations to 203.0.113.80", "4 traces: 2 slow, 2 healthy.", delays: [
+        "syd (Transit) → lax (Transit) adds 151 ms for perth (healthy: 78 to 150 ms)",
+      ])
   })
 }
 
 test "--healthy needs neither --slow nor --slow-over" with scenarios {
   with_tool(() => {
-    _ = write_worldwide_incident()
-    expect run_command("sydney.txt perth.txt --healthy perth --text") == CommandResult {
-      stdout: """
-        Routes from 2 locations to 203.0.113.80
-        2 traces: 2 healthy. With no slow trace, nothing is highlighted.
-
-        Stretches that slow locations have in common
-        None.
-
-        """,
-    }
+    write_transit_incident()
+    expect run_command("sydney.txt perth.txt --healthy perth --text")
+      == report("Routes from 2 locations to 203.0.113.80", "2 traces: 2 healthy. {none_slow}")
   })
 }
 
@@ -652,7 +458,7 @@ test "if --healthy names an unknown or a slow location, nothing is printed or sa
   )
   output = each("", " --text", " -o out.svg")
   with_tool(() => {
-    _ = write_worldwide_incident()
+    write_transit_incident()
     expect run_command("sydney.txt perth.txt {options}{output}") == refusal(2, message)
     expect read_file("out.svg") is none
   })
@@ -660,56 +466,36 @@ test "if --healthy names an unknown or a slow location, nothing is printed or sa
 
 test "a location that's cut off clears no link, though --healthy names it" with scenarios {
   options = each("--slow a,b", "--slow-over 100")
-  with_tool(() => check_clears_nothing(cut_off_trace("192.0.2.3"), "{options} --healthy c"))
+  with_tool(() => check_clears_nothing(traceroute(cut_off_hops), "{options} --healthy c"))
 }
 
 test "a trace that --healthy names needs no time from its destination" with scenarios {
-  untimed = slow_trace("192.0.2.3").replace(" 140 ms", "")
+  untimed = traceroute(slow_link + ["203.0.113.80"], has_heading: false)
   with_tool(() => {
     check_clears_nothing(untimed, "--slow-over 100")
-    svg = draw_three(
-      slow_trace("192.0.2.1"),
-      slow_trace("192.0.2.2"),
-      untimed,
-      "--slow-over 100 --healthy c",
-    )
+    slow = traceroute(slow_hops, has_heading: false)
+    svg = draw_three(slow, untimed, "--slow-over 100 --healthy c")
     expect svg.contains(">healthy, not timed<") and Reading(svg).stretches.is_empty()
   })
 }
-
-const silent_hop_trace = """
-  {origin_heading} 1  198.51.100.1  5 ms
-   2  198.51.100.9  150 ms
-   3  * * *
-
-  """
-
-const mtr_heading = "HOST: edge            Loss%  Snt   Last    Avg   Best   Wrst  StDev\n"
-
-const slow_report = """
-  {mtr_heading}  1.|-- 198.51.100.1  0.0% 10 5.0 5.0 5.0 5.0 0.0
-    2.|-- 198.51.100.9  0.0% 10 150.0 150.0 150.0 150.0 0.0
-    3.|-- 203.0.113.80  0.0% 10 151.0 151.0 151.0 151.0 0.0
-
-  """
 
 test "another command's output, or half an address, is refused and not read as a router"
     with scenarios {
   (c, message) = each(
     (
-      "{silent_hop_trace} 4  * * *\n\n$ dig +short origin.example\n203.0.113.80\n",
+      "{traceroute(cut_off_hops)}\n$ dig +short origin.example\n203.0.113.80\n",
       "c.txt:8: this line follows a prompt, and doesn't begin a trace",
     ),
-    ("{slow_report}192.0.2.77\n", "c.txt:5: an address alone on a line has to be indented"),
+    ("{slow_mtr_report}192.0.2.77\n", "c.txt:5: an address alone on a line has to be indented"),
     (
-      "{origin_heading} 1  198.51.100.1  5 ms\n 2  198.51.100.9  150 ms\n 3  203.0.113.8",
+      "{traceroute(slow_link)} 3  203.0.113.8",
       "c.txt:4: the file ends in an address with no newline, so it may be cut off",
     ),
   )
   output = each("", " --text", " --text -o out.svg")
   with_tool(() => {
-    for name in ["a.txt", "b.txt"] {
-      write_file(name, "{silent_hop_trace} 4  203.0.113.80  151 ms\n")
+    for location in ["a", "b"] {
+      write_trace(location, slow_link + ["* * *", "203.0.113.80  151 ms"])
     }
 
     write_file("c.txt", c)
@@ -718,7 +504,6 @@ test "another command's output, or half an address, is refused and not read as a
   })
 }
 
-const slow_hops = " 1  198.51.100.1  5 ms\n 2  198.51.100.9  150 ms\n 3  203.0.113.80  151 ms\n"
 const timed_options = "--destination 203.0.113.80 --slow-over 100 --delays 30 --text"
 
 test "prompts between traces, and indented lines for further routers, are read" with scenarios {
@@ -727,17 +512,15 @@ test "prompts between traces, and indented lines for further routers, are read" 
       "a.txt",
       """
         $ traceroute origin.example
-        {origin_heading} 1  198.51.100.1  5 ms
-         2  198.51.100.9  150 ms
-            198.51.100.5  152 ms
+        {traceroute(slow_link)}    198.51.100.5  152 ms
          3  203.0.113.80  151 ms
 
         $ traceroute origin.example
-        {slow_hops}$
+        {traceroute(slow_hops, has_heading: false)}$
 
         """,
     )
-    write_file("b.txt", "{origin_heading}{slow_hops}")
+    write_trace("b", slow_hops)
     write_file(
       "c.txt",
       """
@@ -749,20 +532,16 @@ test "prompts between traces, and indented lines for further routers, are read" 
         """,
     )
     write_file("t.csv", "address,router\n203.0.113.80,origin\n203.0.113.81,origin\n")
-    expect run_command("a.txt b.txt c.txt -n t.csv {timed_options}") == CommandResult {
-      stdout: """
-        Routes from 3 locations to origin
-        4 traces: 3 slow, 1 healthy.
-
-        Stretches that slow locations have in common
-        1. 198.51.100.1 → 198.51.100.9 → origin, used by 2 of 2 slow locations: a, b
-
-        Where the delay begins
-        198.51.100.1 → 198.51.100.9 adds 145 ms for a, b
-        198.51.100.1 → 198.51.100.5 or 198.51.100.9 adds 145 ms for a
-
-        """,
-    }
+    expect run_command("a.txt b.txt c.txt -n t.csv {timed_options}")
+      == report(
+        "Routes from 3 locations to origin",
+        "4 traces: 3 slow, 1 healthy.",
+        stretches: ["1. 198.51.100.1 → 198.51.100.9 → origin, used by 2 of 2 slow locations: a, b"],
+        delays: [
+          "198.51.100.1 → 198.51.100.9 adds 145 ms for a, b",
+          "198.51.100.1 → 198.51.100.5 or 198.51.100.9 adds 145 ms for a",
+        ],
+      )
   })
 }
 
@@ -770,7 +549,7 @@ test "a transit router's time in an mtr row isn't the destination's, in either o
     with scenarios {
   (first, further) = each(("203.0.113.80", "198.51.100.6"), ("198.51.100.6", "203.0.113.80"))
   with_tool(() => {
-    for name in ["a.txt", "b.txt"] { write_file(name, slow_report) }
+    for name in ["a.txt", "b.txt"] { write_file(name, slow_mtr_report) }
     write_file(
       "c.txt",
       """
@@ -782,19 +561,15 @@ test "a transit router's time in an mtr row isn't the destination's, in either o
 
         """,
     )
-    expect run_command("a.txt b.txt c.txt {timed_options} -o out.svg") == CommandResult {
-      stdout: """
-        Routes from 3 locations to 203.0.113.80
-        3 traces: 2 slow, 1 unmeasured. With no healthy trace to compare, all that the slow ones use is highlighted.
-
-        Stretches that slow locations have in common
-        1. 198.51.100.1 → 198.51.100.9 → 203.0.113.80, used by 2 of 2 slow locations: a, b
-
-        Where the delay begins
-        198.51.100.1 → 198.51.100.9 adds 145 ms for a, b
-
-        """,
-    }
+    expect run_command("a.txt b.txt c.txt {timed_options} -o out.svg")
+      == report(
+        "Routes from 3 locations to 203.0.113.80",
+        "3 traces: 2 slow, 1 unmeasured. {none_healthy}",
+        stretches: [
+          "1. 198.51.100.1 → 198.51.100.9 → 203.0.113.80, used by 2 of 2 slow locations: a, b",
+        ],
+        delays: ["198.51.100.1 → 198.51.100.9 adds 145 ms for a, b"],
+      )
 
     svg = read_file("out.svg") else panic("it was saved")
     expect svg.contains(">unmeasured, not timed<") and svg.contains("198.51.100.1, 5 ms")
@@ -809,20 +584,16 @@ test "two locations' gateways that both answer as 192.0.0.8 aren't one router" w
     }
 
     write_file("t.csv", "address,owner\n192.0.0.0/8,Access\n")
-    expect run_command("a.txt b.txt -n t.csv --slow-over 100 --delays 30 --text") == CommandResult {
-      stdout: """
-        Routes from 2 locations to 203.0.113.80
-        2 traces: 2 slow. With no healthy trace to compare, all that the slow ones use is highlighted.
-
-        Stretches that slow locations have in common
-        1. 198.51.100.1 → 203.0.113.80, used by 2 of 2 slow locations: a, b
-
-        Where the delay begins
-        192.0.0.8 → 198.51.100.1 adds 139 ms for a
-        192.0.0.8 → 198.51.100.1 adds 139 ms for b
-
-        """,
-    }
+    expect run_command("a.txt b.txt -n t.csv --slow-over 100 --delays 30 --text")
+      == report(
+        "Routes from 2 locations to 203.0.113.80",
+        "2 traces: 2 slow. {none_healthy}",
+        stretches: ["1. 198.51.100.1 → 203.0.113.80, used by 2 of 2 slow locations: a, b"],
+        delays: [
+          "192.0.0.8 → 198.51.100.1 adds 139 ms for a",
+          "192.0.0.8 → 198.51.100.1 adds 139 ms for b",
+        ],
+      )
   })
 }
 
@@ -848,11 +619,11 @@ test "an option that takes one value is refused if it's repeated, in either spel
 
 test "the options that add up may be repeated, and so may --text" with scenarios {
   with_tool(() => {
-    files = write_worldwide_incident()
+    write_transit_incident()
     once = "--slow krakow,warsaw --healthy sydney,perth --destination 192.0.2.8,192.0.2.9 --text"
     twice = "-s krakow --slow warsaw --healthy sydney --healthy perth --text --text"
-    ran = run_command("{files} {twice} --destination 192.0.2.8 --destination 192.0.2.9")
-    expect ran.exit_code == 0 and ran == run_command("{files} {once}")
+    ran = run_command("{world} {twice} --destination 192.0.2.8 --destination 192.0.2.9")
+    expect ran.exit_code == 0 and ran == run_command("{world} {once}")
   })
 }
 
@@ -861,21 +632,14 @@ const eilat = "אילת"
 
 test "--text has just the characters of a right-to-left name" with scenarios {
   with_tool(() => {
-    for name in ["a.txt", "b.txt"] { write_file(name, "{origin_heading}{slow_hops}") }
+    for location in ["a", "b"] { write_trace(location, slow_hops) }
     write_file("t.csv", "address,router\n198.51.100.1,{haifa}\n198.51.100.9,{eilat}\n")
     expect run_command("a.txt b.txt -n t.csv --slow a,b --delays 30 --text -o out.svg")
-      == CommandResult {
-        stdout: """
-          Routes from 2 locations to 203.0.113.80
-          2 traces: 2 slow. With no healthy trace to compare, all that the slow ones use is highlighted.
-
-          Stretches that slow locations have in common
-          1. {haifa} → {eilat} → 203.0.113.80, used by 2 of 2 slow locations: a, b
-
-          Where the delay begins
-          {haifa} → {eilat} adds 145 ms for a, b
-
-          """,
-      }
+      == report(
+        "Routes from 2 locations to 203.0.113.80",
+        "2 traces: 2 slow. {none_healthy}",
+        stretches: ["1. {haifa} → {eilat} → 203.0.113.80, used by 2 of 2 slow locations: a, b"],
+        delays: ["{haifa} → {eilat} adds 145 ms for a, b"],
+      )
   })
 }
