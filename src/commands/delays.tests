@@ -48,6 +48,27 @@ test "times that don't last, and unmeasured traces, list no delay" with scenario
   })
 }
 
+// This is one of README.md's limits. The second hop may truly be 5 ms away.
+test "a router that answers late just before a real delay takes part of the blame" with scenarios {
+  with_tool(() => {
+    write_trace("a", [
+      "192.0.2.1  1 ms",
+      "198.51.100.1  65 ms",
+      "198.51.100.9  99 ms",
+      "203.0.113.80  100 ms",
+    ])
+    expect run_command("a.txt --slow a --delays 30 --text")
+      == report(
+        "Routes from 1 location to 203.0.113.80",
+        "1 trace: 1 slow. {none_healthy}",
+        delays: [
+          "192.0.2.1 → 198.51.100.1 adds 64 ms for a",
+          "198.51.100.1 → 198.51.100.9 adds 34 ms for a",
+        ],
+      )
+  })
+}
+
 test "if nothing arrived, the last timed hop is neither blamed nor compared" with scenarios {
   with_tool(() => {
     write_trace("a", [
@@ -114,6 +135,36 @@ test "a leg has to add more than the limit, and differs from one with more route
           "198.51.100.9 → 203.0.113.80 adds 50 ms for b",
           "b → 192.0.2.2 adds 50 ms for b",
           "198.51.100.1 or 198.51.100.9 → 203.0.113.80 adds 20.001 ms for a",
+        ],
+      )
+  })
+}
+
+test "a stretch that forks is named by its ends, and its legs by all of their routers"
+    with scenarios {
+  with_tool(() => {
+    for location in ["a", "b"] {
+      write_trace(location, [
+        "198.51.100.1  5 ms",
+        "198.51.100.6  61 ms 198.51.100.5  60 ms",
+        "198.51.100.9  130 ms",
+        "203.0.113.80  140 ms",
+      ])
+    }
+
+    write_trace("c", [
+      "198.51.100.1  5 ms", "198.51.100.7  6 ms", "198.51.100.9  8 ms", "203.0.113.80  9 ms",
+    ])
+    expect run_command("a.txt b.txt c.txt --slow-over 100 --delays 30 --text")
+      == report(
+        "Routes from 3 locations to 203.0.113.80",
+        "3 traces: 2 slow, 1 healthy.",
+        stretches: [
+          "1. Paths from 198.51.100.1 to 198.51.100.9, used by 2 of 2 slow locations: a, b",
+        ],
+        delays: [
+          "198.51.100.5 or 198.51.100.6 → 198.51.100.9 adds 70 ms for a, b",
+          "198.51.100.1 → 198.51.100.5 or 198.51.100.6 adds 55 ms for a, b",
         ],
       )
   })

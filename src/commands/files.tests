@@ -2,8 +2,8 @@
 import server/scenarios { read_file, run_command, write_file }
 import ../main { with_tool }
 import ./samples {
-  check_clears_nothing, cut_off_hops, mtr_heading, refusal, report, slow_hops, slow_link,
-  slow_mtr_report, traceroute, write_trace,
+  none_healthy, check_clears_nothing, cut_off_hops, mtr_heading, refusal, report, slow_hops,
+  slow_link, slow_mtr_report, traceroute, write_trace,
 }
 
 test "files with the same name go by their paths" with scenarios {
@@ -15,10 +15,74 @@ test "files with the same name go by their paths" with scenarios {
   })
 }
 
+test "only files that share a name go by their paths, and mtr's columns may be in any order"
+    with scenarios {
+  with_tool(() => {
+    write_trace("before/ams", ["198.51.100.1  5 ms", "198.51.100.5  8 ms", "203.0.113.80  9 ms"])
+    write_trace("during/ams", slow_hops)
+    write_file(
+      "during/fra.txt",
+      """
+        Start: 2027-01-08T10:00:00+0000
+        HOST: edge                        Best Loss%  Avg
+          1. AS64500  198.51.100.1         4.0  0.0%  9.0
+          2. AS64500  198.51.100.9       160.5 10.0% 170.0
+            [MPLS: Lbl 24001 TC 0 S 1 TTL 1]
+          3. AS???    o.example (203.0.113.80) 162.0  0.0% 175.0
+
+        """,
+    )
+    files = "during/fra.txt during/ams.txt before/ams.txt"
+    expect run_command("{files} --slow-over 100 --delays 30 --text")
+      == report(
+        "Routes from 3 locations to 203.0.113.80",
+        "3 traces: 2 slow, 1 healthy.",
+        stretches: [
+          "1. 198.51.100.1 → 198.51.100.9 → 203.0.113.80, used by 2 of 2 slow locations: during/ams.txt, fra",
+        ],
+        delays: ["198.51.100.1 → 198.51.100.9 adds 145 to 156.5 ms for during/ams.txt, fra"],
+      )
+  })
+}
+
 test "one file can't count as two locations" with scenarios {
   with_tool(() => {
     expect run_command("warsaw.txt madrid.txt ./warsaw.txt --slow-over 100")
       == refusal(2, "warsaw.txt and ./warsaw.txt are the same file")
+    write_trace("a", slow_hops)
+    expect run_command("a.txt ./a.txt --slow-over 100 --text")
+      == refusal(2, "a.txt and ./a.txt are the same file")
+  })
+}
+
+test "an address is one router however it's spelled" with scenarios {
+  with_tool(() => {
+    write_file(
+      "a.txt",
+      """
+        traceroute6 to origin.example (2001:db8::80) from 2001:db8:a::2, 64 hops max
+         1  fe80::1%eth0  1 ms
+         2  2001:DB8:0:0:0:0:0:1  5 ms
+         3  ::ffff:198.51.100.9  150 ms
+         4  2001:db8::80  151 ms
+
+        """,
+    )
+    hops: List<Text> = [
+      "fe80::1  1 ms",
+      "2001:db8::1  5 ms",
+      "198.51.100.9  150 ms",
+      "2001:db8::80  151 ms",
+    ]
+    write_file("b.txt", traceroute(hops, has_heading: false))
+    expect run_command("a.txt b.txt --slow-over 100 --text")
+      == report(
+        "Routes from 2 locations to 2001:db8::80",
+        "2 traces: 2 slow. {none_healthy}",
+        stretches: [
+          "1. 2001:db8::1 → 198.51.100.9 → 2001:db8::80, used by 2 of 2 slow locations: a, b",
+        ],
+      )
   })
 }
 
@@ -84,6 +148,14 @@ test "another command's output, or half an address, is refused and not read as a
     write_file("c.txt", c)
     expect run_command("a.txt b.txt c.txt --slow a,b --delays 0{output}") == refusal(1, message)
     expect read_file("out.svg") is none
+  })
+}
+
+test "a 1 that another command printed doesn't begin a trace" with scenarios {
+  with_tool(() => {
+    write_file("a.txt", "{traceroute(slow_hops)}$ echo $?\n1\n")
+    expect run_command("a.txt --text")
+      == refusal(1, "a.txt:6: this line follows a prompt, and doesn't begin a trace")
   })
 }
 

@@ -18,6 +18,15 @@ test "a misspelled column is refused, and a column of remarks isn't" with scenar
   })
 }
 
+test "a table that gives a router two owners is refused" with scenarios {
+  with_tool(() => {
+    write_trace("a", slow_hops)
+    write_file("t.csv", "address,router,owner\n198.51.100.1,fra,Transit\n198.51.100.2,fra,Access\n")
+    expect run_command("a.txt -n t.csv --text")
+      == refusal(1, "t.csv:3: fra is listed with both Transit and Access")
+  })
+}
+
 test "a carrier's private hop doesn't hide a shared stretch" with scenarios {
   // Each trace passes a private address at its own end, and another in its carrier's network.
   carried: List<Text> = [
