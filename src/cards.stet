@@ -1,7 +1,9 @@
 // The words on each node's card.
 import unicode
 import ./direction
-import ./routes { Place, Point, Sighting }
+import ./gaps { Place }
+import ./routers { Point }
+import ./routes { Sighting }
 import ./survey { Survey }
 import ./traces { Milliseconds }
 

@@ -3,8 +3,10 @@
 // The columns are divided into stages, which are numbered from the right. An odd stage holds bands,
 // one above another, and an even one holds the nodes that have no owner. An empty one has no width.
 import ./directory { Directory }
+import ./gaps { Place }
 import ./network { Network }
-import ./routes { Place, Point, Route }
+import ./routers { Point }
+import ./routes { Route }
 
 pub data Band { owner: Text, first_column: Int, last_column: Int }
 

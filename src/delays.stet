@@ -1,6 +1,7 @@
 // Finds the legs at which slow traces lose time.
 part proofs/delays
 
+import ./gaps { is_well_formed }
 import ./legs { Leg, Measurement }
 import ./network { Network }
 import ./routes { Route }
@@ -23,7 +24,7 @@ data Sample { route: Size, measured: Measurement }
 // Returns each leg that adds more than `limit` to a slow trace.
 pub fn find(merged: Network, all: [Route], healths: [Health], limit: Milliseconds) -> List<Delay> {
   require healths.size == all.size
-  proved require every route in all { routes.is_well_formed(route.steps) }
+  proved require every route in all { is_well_formed(route.steps) }
   proved require network.is_network_of(merged, all)
 
   claim every leg: Leg, time: Milliseconds, number: Int {
@@ -103,7 +104,7 @@ fn sum_up(
 
 // The samples of each leg that a route with this health passed.
 fn samples(wanted: Health, all: [Route], healths: [Health]) -> Map<Leg, List<Sample>> {
-  proved require every route in all { routes.is_well_formed(route.steps) }
+  proved require every route in all { is_well_formed(route.steps) }
   claim every leg, group in result {
     every sample in group { is_at(sample, leg, all) }
   }
@@ -118,7 +119,7 @@ fn samples(wanted: Health, all: [Route], healths: [Health]) -> Map<Leg, List<Sam
 }
 
 fn list_samples(wanted: Health, all: [Route], healths: [Health]) -> List<Sample> {
-  proved require every route in all { routes.is_well_formed(route.steps) }
+  proved require every route in all { is_well_formed(route.steps) }
   claim every sample in result { is_at(sample, sample.measured.leg, all) }
   claim every sample in result {
     has_added(sample.measured.leg, sample.measured.added, sample.route, wanted, all, healths)

@@ -1,5 +1,6 @@
 // Measures how much time each leg of a route adds.
-import ./routes { Place, Route, Sighting, Step, is_answered }
+import ./gaps { Place, Step, is_answered, is_well_formed }
+import ./routes { Route, Sighting }
 import ./traces { Milliseconds }
 
 // From the location or a hop that answered, to the next hop that answered.
@@ -22,7 +23,7 @@ spec fn is_confirmed(hop: Int, route: Route) -> Bool {
 
 // The last step before `end` that answered.
 spec fn start_of(end: Int, route: Route) -> Step {
-  require routes.is_well_formed(route.steps), 1 <= end < route.steps.size
+  require is_well_formed(route.steps), 1 <= end < route.steps.size
 
   if is_answered(route.steps[end - 1]) { route.steps[end - 1] } else { route.steps[end - 2] }
 }
@@ -43,7 +44,7 @@ pub spec fn is_leg_to(end: Int, leg: Leg, steps: [Step]) -> Bool {
 }
 
 spec fn is_measured_rightly(one: Measurement, route: Route) -> Bool {
-  require routes.is_well_formed(route.steps)
+  require is_well_formed(route.steps)
 
   is_leg_to(one.step, one.leg, route.steps)
     and lasting_time(route, start_of(one.step, route).hop) is some(before)
@@ -61,7 +62,7 @@ spec fn total_up_to(hop: Int, measured: [Measurement], route: Route) -> Int {
 
 // Returns the route's legs in order, apart from those that can't be measured.
 pub fn measure(route: Route) -> List<Measurement> {
-  proved require routes.is_well_formed(route.steps)
+  proved require is_well_formed(route.steps)
 
   // Just the legs whose ends both have a lasting time are measured, each once.
   claim every one in result { is_measured_rightly(one, route) }

@@ -2,7 +2,8 @@
 part nodes
 
 import graph
-import ./routes { Place, Route, Step, crosses }
+import ./gaps { Place, Step, crosses }
+import ./routes { Route }
 
 // `routes` has the numbers of the routes that use the link, in order.
 pub data Link { from: Int, to: Int, routes: List<Int> }

@@ -1,7 +1,8 @@
 // A short way to write traces in tests. In "a b|c * z", each word is a hop, each letter is a
 // router, | joins the routers of one hop, and * is silence. Every trace is sent to z.
 import ./directory
-import ./routes { Place, Route }
+import ./gaps { Place }
+import ./routes { Route }
 import ./survey { Location, Survey }
 import ./suspects { Criteria }
 import ./traces { Milliseconds }

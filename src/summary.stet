@@ -4,8 +4,9 @@ import ./cards
 import ./columns
 import ./delays { Delay, Range }
 import ./direction
+import ./gaps { Place }
 import ./parallels { Parallel }
-import ./routes { Place }
+import ./routes
 import ./survey { Survey }
 import ./suspects { Health, Stretch }
 

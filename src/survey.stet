@@ -4,9 +4,11 @@ part proofs/survey
 import ./delays { Delay }
 import ./direction
 import ./directory { Directory }
+import ./gaps { Place, Step, covers, crosses, is_well_formed }
 import ./network { Link, Network }
 import ./parallels { Parallel }
-import ./routes { Place, Point, Route, Step, covers, crosses, points_by_hop }
+import ./routers { Point, points_by_hop }
+import ./routes { Route }
 import ./suspects { Criteria, Health, Suspects }
 import ./traces { Milliseconds, Trace }
 
@@ -133,7 +135,7 @@ pub fn Survey.new(
 
 fn routes_of(locations: [Location], listed: Directory) -> List<Route> {
   claim are_routes_of(result, locations, listed)
-  claim every route in result { routes.is_well_formed(route.steps) }
+  claim every route in result { is_well_formed(route.steps) }
 
   // They're sorted so that the picture doesn't depend on the order in which files were named.
   sorted = locations.sorted_by(location => location.name[..])

@@ -1,8 +1,9 @@
 import random
 import ./cards
+import ./gaps { Place }
 import ./incidents { Incident, Site }
 import ./journeys { Stop }
-import ./routes { Place, Route }
+import ./routes { Route }
 import ./summary
 
 test "routes have the model's steps and health, and equal places are its equal stops" (seed: u32) {

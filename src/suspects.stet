@@ -1,7 +1,8 @@
 // Decides which traces are slow, and finds the links that only they use.
 import graph
+import ./gaps { Place, crosses }
 import ./network { Network }
-import ./routes { Place, Route, crosses }
+import ./routes { Route }
 import ./traces { Milliseconds }
 
 // A trace that's `unmeasured` neither accuses a link nor clears it.

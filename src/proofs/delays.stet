@@ -14,7 +14,7 @@ spec fn has_added(
   0 <= number < all.size
     and number < healths.size
     and healths[number] == wanted
-    and routes.is_well_formed(all[number].steps)
+    and is_well_formed(all[number].steps)
     and legs.measure(all[number]) returns _
     and any one in legs.measure(all[number]) { one.leg == leg and one.added == time }
 }
