@@ -42,7 +42,7 @@ pub fn describe(known: Survey) -> List<Card> {
 pub fn title(place: Place) -> Text {
   match place {
     :known(:location(name) | :router(name)) => name
-    :known(:address(address) | :local(_, address)) => "{address}"
+    :known(:address(address) | :private(_, address)) => "{address}"
     :gap(gap) => gap_title(gap.length)
     :lost(_, length) => gap_title(length)
   }
@@ -121,7 +121,7 @@ fn router_detail(point: Point, seen: [Sighting]) -> Text {
   }
 
   some(host) = seen.filter_map(sighting => sighting.reply.host).first() else {
-    return if point is :local(_, _) { "private" } else { "" }
+    return if point is :private(_, _) { "private" } else { "" }
   }
 
   if unicode.grapheme_count(host) <= max_host_length { return host }

@@ -17,7 +17,7 @@ spec fn belongs(place: Place, owner: Text?, listed: Directory) -> Bool {
   match place {
     :known(:router(name)) => owner == listed.router_owner(name)
     :known(:address(address)) => owner == listed.address_owner(address)
-    :known(:location(_) | :local(_, _)) | :lost(_, _) => owner is none
+    :known(:location(_) | :private(_, _)) | :lost(_, _) => owner is none
     :gap(gap) => owner is none
       or every end in gap.before + gap.after { point_owner(end, listed) == owner }
   }
@@ -49,7 +49,7 @@ pub fn assign(merged: Network, all: [Route], listed: Directory) -> Columns {
   for node in merged.order {
     stage = stages[node]
     previous = merged.predecessors(node).map(other => of_node[other]).max() else continue
-    of_node[node] = if is_dead_end[node] or merged.places[node] is :known(:local(_, _)) {
+    of_node[node] = if is_dead_end[node] or merged.places[node] is :known(:private(_, _)) {
       max(starts[stage], previous + 1)
     } else {
       starts[stage] + widths[stage] - 1 - depths[node]
@@ -102,7 +102,7 @@ fn point_owner(point: Point, listed: Directory) -> Text? {
   match point {
     :router(name) => listed.router_owner(name)
     :address(address) => listed.address_owner(address)
-    :location(_) | :local(_, _) => none
+    :location(_) | :private(_, _) => none
   }
 }
 

@@ -19,6 +19,6 @@ test "each kind of delay is in at least a tenth of the timed incidents" {
   expect all.count(found => found.any(delay => delay.healthy is not none)) >= 10
   expect all.count(found => found.any(delay => delay.leg.silent_hops > 0)) >= 10
   expect all.count(found => found.any(delay => delay.leg.to.size > 1)) >= 10
-  expect all.count(found => found.any(delay => delay.leg.to[0] is :known(:local(_, _)))) >= 10
+  expect all.count(found => found.any(delay => delay.leg.to[0] is :known(:private(_, _)))) >= 10
   expect all.count(found => Set.of(found.map(delay => delay.added.most)).size < found.size) >= 10
 }

@@ -26,18 +26,18 @@ pub fn Directory.router_owner(self, name: Str) -> Text? { try @router_owners.get
 
 // Ranges that any number of networks use for their own routers. 192.0.0.8 is the dummy address of
 // RFC 7600, which a router answers from if it has no IPv4 address.
-const reusable_ranges = [
+const private_ranges = [
   "10.0.0.0/8", "172.16.0.0/12", "192.168.0.0/16", "100.64.0.0/10", "169.254.0.0/16", "127.0.0.0/8",
   "192.0.0.0/29", "192.0.0.8/32", "198.18.0.0/15", "240.0.0.0/4", "fc00::/7", "fe80::/10",
 ]
 
-const reusable: List<Net> =
-  reusable_ranges.map(range => addr.parse_net(range) else panic("that's a network"))
+const private_networks: List<Net> =
+  private_ranges.map(range => addr.parse_net(range) else panic("that's a network"))
 
-// Whether the address may belong to a different router in each network. A private address may,
-// unless the table lists it. A wider row such as 0.0.0.0/0 says nothing about that.
-pub fn Directory.is_local(self, address: Addr) -> Bool {
-  range = reusable.first_where(net => net.contains(address)) else return false
+// Whether the address is private, and no row within its private range gives it an owner. A wider
+// row such as 0.0.0.0/0 doesn't count, since it says nothing about whose private address this is.
+pub fn Directory.is_unowned_private(self, address: Addr) -> Bool {
+  range = private_networks.first_where(net => net.contains(address)) else return false
   not @owners.supernets(host_network(address)).any(net => range.contains_net(net))
 }
 

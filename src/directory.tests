@@ -22,10 +22,10 @@ test "a router's own owner wins over that of the range an alias is in" {
   expect directory.router_owner("core") == "Us"
 }
 
-test "a private address is local unless the table lists its network" {
+test "a private address is unowned unless the table lists its network" {
   directory = parse("address,owner\n0.0.0.0/0,Others\n10.9.0.0/16,Us")
-  expect directory.is_local(ip(each("10.0.0.1", "192.168.1.1", "100.64.0.1", "fe80::1")))
-  expect not directory.is_local(ip(each("10.9.0.1", "192.0.2.1", "2001:db8::1")))
+  expect directory.is_unowned_private(ip(each("10.0.0.1", "192.168.1.1", "100.64.0.1", "fe80::1")))
+  expect not directory.is_unowned_private(ip(each("10.9.0.1", "192.0.2.1", "2001:db8::1")))
 }
 
 test "the private ranges end where their RFCs say" {
@@ -41,8 +41,8 @@ test "the private ranges end where their RFCs say" {
     ("fbff::1", "fc00::", "fdff::1", "fe00::"),
     ("fe7f::1", "fe80::", "febf::1", "fec0::"),
   )
-  expect [first, last].all(address => Directory().is_local(ip(address)))
-  expect not [below, above].any(address => Directory().is_local(ip(address)))
+  expect [first, last].all(address => Directory().is_unowned_private(ip(address)))
+  expect not [below, above].any(address => Directory().is_unowned_private(ip(address)))
 }
 
 test "a row that gives an owner lists a private address just if it's within that one's range" {
@@ -58,17 +58,19 @@ test "a row that gives an owner lists a private address just if it's within that
     ("198.19.0.1", 15),
     ("240.0.0.1", 4),
   )
-  expect Directory().is_local(ip(address))
+  expect Directory().is_unowned_private(ip(address))
   for length in 0..=32 {
     network = addr.parse_net_masked("{address}/{length}") else panic("that's a network")
-    expect parse("address,owner\n{network},Us").is_local(ip(address)) == (length < range_length)
+    expect parse("address,owner\n{network},Us").is_unowned_private(ip(address))
+      == (length < range_length)
   }
 }
 
 test "a row means the same in its IPv4-mapped form" {
   table_text = "address,router,owner\n::ffff:10.9.0.0/112,,Us\n::ffff:10.9.0.2,core,"
   directory = parse(table_text)
-  expect not directory.is_local(ip("10.9.0.1")) and directory.is_local(ip("10.10.0.1"))
+  expect not directory.is_unowned_private(ip("10.9.0.1"))
+    and directory.is_unowned_private(ip("10.10.0.1"))
   expect directory.router_name(ip("10.9.0.2")) == "core" and directory.router_owner("core") == "Us"
   expect parse("{table_text}\n10.9.0.0/16,,Them") fails BadTable { line_number: 4, .. }
 }

@@ -10,24 +10,23 @@ pub type Point =
   | location(Text)
   | router(Text)  // one that the table names
   | address(Addr)
-  // A private address that the table doesn't list. It goes by a location, or by earlier routers.
-  | local(origin: List<Point>, address: Addr)
+  // A private address that the table doesn't list. It's only one router within its scope, which is
+  // a location or some earlier routers.
+  | private(scope: List<Point>, address: Addr)
 
 // Whether the points are just the routers that sent these replies.
 spec fn are_senders(
   points: [Point],
   replies: [Reply],
-  origin: [Point],
+  scope: [Point],
   trace: Trace,
   directory: Directory,
 ) -> Bool {
-  (every reply in replies {
-    points.has(identify(reply.address, origin, trace, directory))
-  })
+  (every reply in replies { points.has(identify(reply.address, scope, trace, directory)) })
     and every point in points {
       any reply in replies {
-        identify(reply.address, origin, trace, directory) returns _
-          and point == identify(reply.address, origin, trace, directory)
+        identify(reply.address, scope, trace, directory) returns _
+          and point == identify(reply.address, scope, trace, directory)
       }
     }
 }
@@ -41,18 +40,12 @@ pub spec fn are_aliases(address: Addr, other: Addr, directory: Directory) -> Boo
 pub fn points_by_hop(location: Str, trace: Trace, directory: Directory) -> List<List<Point>> {
   claim result.size == trace.hops.size + 1 and result[0] == [Point.location(location)]
   claim every at, replies in trace.hops {
-    are_senders(
-      result[at + 1],
-      replies,
-      origin_after(result[..at + 1], directory),
-      trace,
-      directory,
-    )
+    are_senders(result[at + 1], replies, scope_after(result[..at + 1], directory), trace, directory)
   }
 
   var hops: List<List<Point>> = [[:location(location)]]
   for replies in trace.hops {
-    hops.push(senders(replies, origin_after(hops, directory), trace, directory))
+    hops.push(senders(replies, scope_after(hops, directory), trace, directory))
   }
 
   hops
@@ -68,9 +61,9 @@ spec fn is_last_landmark(last: Int, hops: [List<Point>], directory: Directory) -
     }
 }
 
-// What a private address at the next hop goes by: the public and listed routers of the last hop
+// The scope of a private address at the next hop: the public and listed routers of the last hop
 // that had any, unless there has been silence since. Otherwise it's the location, which is hop 0.
-pub fn origin_after(hops: [List<Point>], directory: Directory) -> List<Point> {
+pub fn scope_after(hops: [List<Point>], directory: Directory) -> List<Point> {
   require not hops.is_empty()
   claim every last in 0..hops.size {
     if is_last_landmark(last, hops, directory) {
@@ -96,18 +89,19 @@ pub fn origin_after(hops: [List<Point>], directory: Directory) -> List<Point> {
 fn is_public_or_listed(point: Point, directory: Directory) -> Bool {
   match point {
     :router(_) => true
-    :address(address) => not directory.is_local(address)  // It may be a private destination.
-    :location(_) | :local(_, _) => false
+    // It may be a private destination.
+    :address(address) => not directory.is_unowned_private(address)
+    :location(_) | :private(_, _) => false
   }
 }
 
-fn senders(replies: [Reply], origin: [Point], trace: Trace, directory: Directory) -> List<Point> {
-  claim are_senders(result, replies, origin, trace, directory)
+fn senders(replies: [Reply], scope: [Point], trace: Trace, directory: Directory) -> List<Point> {
+  claim are_senders(result, replies, scope, trace, directory)
   claim every point in result { result.count_of(point) == 1 }
 
   var points = List<Point>()
   for reply in replies {
-    points.push_unique(identify(reply.address, origin, trace, directory))
+    points.push_unique(identify(reply.address, scope, trace, directory))
   }
 
   // The order in which a hop's routers answered mustn't keep gaps or private addresses apart.
@@ -115,15 +109,15 @@ fn senders(replies: [Reply], origin: [Point], trace: Trace, directory: Directory
 }
 
 spec fn is_unlisted_private(address: Addr, directory: Directory) -> Bool {
-  directory.router_name(address) is none and directory.is_local(address)
+  directory.router_name(address) is none and directory.is_unowned_private(address)
 }
 
-pub fn identify(address: Addr, origin: [Point], trace: Trace, directory: Directory) -> Point {
+pub fn identify(address: Addr, scope: [Point], trace: Trace, directory: Directory) -> Point {
   claim is_public_or_listed(result, directory) == not is_unlisted_private(address, directory)
 
   point = identify_shared(address, directory)
   if is_public_or_listed(point, directory) or trace.destinations().has(address) { return point }
-  :local(origin, address)
+  :private(scope, address)
 }
 
 // The router of an address that means the same everywhere.

@@ -2,7 +2,7 @@
 import addr { Addr }
 import ./directory { Directory }
 import ./gaps { Place, Step, covers, is_well_formed, measure_gaps }
-import ./routers { Point, are_aliases, identify, identify_shared, origin_after, points_by_hop }
+import ./routers { Point, are_aliases, identify, identify_shared, scope_after, points_by_hop }
 import ./traces { Milliseconds, Reply, Trace }
 
 pub data Sighting { hop: Int, point: Point, reply: Reply }
@@ -40,7 +40,7 @@ pub fn Route.new(number: Int, location: Str, trace: Trace, directory: Directory)
   claim covers(result.steps, number, points_by_hop(location, trace, directory))
 
   // Traces converge: a destination is never a different router at each location.
-  claim every arrival in result.arrivals { arrival.point is not :local(_, _) }
+  claim every arrival in result.arrivals { arrival.point is not :private(_, _) }
 
   // Just the answers of a destination, or of an alias of one, say that the trace arrived and when.
   claim every arrival in result.arrivals {
@@ -110,10 +110,10 @@ pub fn Route.new(number: Int, location: Str, trace: Trace, directory: Directory)
       }
     }
 
-    origin = origin_after(hops[..index + 1], directory)
+    scope = scope_after(hops[..index + 1], directory)
     answers = replies.map(reply => Sighting {
       hop: index + 1,
-      point: identify(reply.address, origin, trace, directory),
+      point: identify(reply.address, scope, trace, directory),
       reply,
     })
 

@@ -49,7 +49,7 @@ test "a private address goes by the last public or listed routers before it" {
   expect not is_one_router_after("2 192.0.2.1", each("2 192.0.2.2", "2 192.0.2.1 192.0.2.2"))
 }
 
-test "after silence, or only private addresses, it's local, even if one is the destination" {
+test "after silence, or only private addresses, it's not shared, even if one is the destination" {
   hops = each("1 192.0.2.1\n2 *", "1 *\n2 10.0.0.2", "1 10.0.0.3\n2 10.0.0.9")
   expect not is_one_router_after(hops, hops)
 }

@@ -35,7 +35,7 @@ pub fn sketch_routes(sketches: [Str], owners: Str = "address,owner") -> List<Rou
 // A router's letter, a location's name, or a star for each silent hop.
 pub fn letter(place: Place) -> Text {
   match place {
-    :known(:address(found) | :local(_, found)) => "{Char(found.bytes()[3])}"
+    :known(:address(found) | :private(_, found)) => "{Char(found.bytes()[3])}"
     :known(:location(name) | :router(name)) => name
     :gap(gap) => "*".repeat(gap.length)
     :lost(_, length) => "*".repeat(length) + "?"

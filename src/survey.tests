@@ -29,7 +29,7 @@ test "routes have the model's steps and health, and equal places are its equal s
 
 fn has_shared_private_hop(known: Survey) -> Bool {
   known.network.links.any(
-    link => known.network.places[link.to] is :known(:local(_, _))
+    link => known.network.places[link.to] is :known(:private(_, _))
       and Set.of(link.routes.map(route => known.routes[route].location)).size > 1
   )
 }
@@ -40,7 +40,8 @@ test "each kind of case is in at least a tenth of the generated incidents" {
   expect all.count(known => known.healths.has(:unmeasured)) >= 10
   expect all.count(known => known.route_name(0).contains("#")) >= 10
   expect all.count(known => known.network.places.has(:known(:router("core")))) >= 10
-  expect all.count(known => known.network.places.any(place => place is :known(:local(_, _)))) >= 10
+  expect all.count(known => known.network.places.any(place => place is :known(:private(_, _))))
+    >= 10
   expect all.count(has_shared_private_hop) >= 10
   expect all.count(known => known.network.places.any(place => place is :known(:address(:v6(_, _)))))
     >= 10

@@ -5,27 +5,27 @@ part of routers
 pub proof fn same_router(
   directory: Directory,
   address: Addr,
-  origin: [Point],
+  scope: [Point],
   trace: Trace,
   other: Addr,
-  other_origin: [Point],
+  other_scope: [Point],
   other_trace: Trace,
 ) {
-  spec is_same = identify(address, origin, trace, directory)
-    == identify(other, other_origin, other_trace, directory)
+  spec is_same = identify(address, scope, trace, directory)
+    == identify(other, other_scope, other_trace, directory)
 
   // Different addresses are one router only as aliases.
   claim if address != other { is_same == are_aliases(address, other, directory) }
 
-  // A private address goes by its origin, except in traces that are headed for it.
+  // A private address is one router within its scope, except in traces that are headed for it.
   spec is_end = trace.destinations().has(address)
   spec is_other_end = other_trace.destinations().has(address)
   claim if address == other {
     is_same
       == (directory.router_name(address) is not none
-        or not directory.is_local(address)
+        or not directory.is_unowned_private(address)
         or (is_end and is_other_end)
-        or (not is_end and not is_other_end and origin == other_origin))
+        or (not is_end and not is_other_end and scope == other_scope))
   }
 }
 
@@ -53,7 +53,7 @@ pub proof fn way_out_is_never_shared(
     }
   }
 
-  // No earlier hop has a router to go by, so the origin is the location.
+  // No earlier hop has a router to go by, so the scope is the location.
   hops = points_by_hop(location, trace, directory)
   prove every hop in 0..at + 1 {
     every point in hops[hop] { not is_public_or_listed(point, directory) }
