@@ -1,9 +1,10 @@
 // The words on each node's card.
 import unicode
+import ./answers { Sighting }
 import ./direction
 import ./gaps { Place }
 import ./routers { Point }
-import ./routes { Sighting }
+import ./routes
 import ./survey { Survey }
 import ./traces { Milliseconds }
 
@@ -52,10 +53,10 @@ pub fn gap_title(length: Int) -> Text { length.with_noun("silent hop", "silent h
 
 // Such as "slow, 120.5 ms".
 pub fn outcome(known: Survey, route: Int) -> Text {
-  time = if known.routes[route].arrivals.is_empty() {
-    "didn't arrive"
+  time = if known.routes[route].arrival is some(arrival) {
+    time_text(arrival.time)
   } else {
-    time_text(known.routes[route].time())
+    "didn't arrive"
   }
 
   "{known.healths[route].name}, {time}"
@@ -90,17 +91,18 @@ fn location_card(known: Survey, node: Int, name: Str, names: [Text]) -> Card {
 }
 
 fn router_card(known: Survey, node: Int, point: Point, names: [Text]) -> Card {
+  router: List<Point> = [point]
   var seen = List<Sighting>(), lines = List<Text>()
   for route in known.network.routes_through(node) {
     step = known.network.paths[route].find_where(nodes => nodes.has(node))
       else panic("the route passes this node")
     hop = known.routes[route].steps[step].hop
-    is_alone = known.routes[route].steps[step].places.size == 1
-    for sighting in known.routes[route].sightings {
+    sightings = known.routes[route].sightings
+    for sighting in sightings {
       if sighting.hop != hop or sighting.point != point { continue }
       reply = sighting.reply
       host = if reply.host is some(name) { " ({direction.isolate(name)})" } else { "" }
-      own_time = if is_alone or not reply.is_row_time { reply.time } else { none }
+      own_time = if sighting.is_time_in_doubt(router, sightings) { none } else { reply.time }
       lines.push("{names[route]}, hop {hop}: {reply.address}{host}, {time_text(own_time)}")
       seen.push(sighting)
     }

@@ -1,6 +1,6 @@
 // Measures how much time each leg of a route adds.
 import ./gaps { Place, Step, is_answered, is_well_formed }
-import ./routes { Route, Sighting }
+import ./routes { Route }
 import ./traces { Milliseconds }
 
 // From the location or a hop that answered, to the next hop that answered.
@@ -9,16 +9,17 @@ pub data Leg { from: List<Place>, silent_hops: Int, to: List<Place> }
 // One time that a route passed a leg. `step` is the number of the step at which the leg ends.
 pub data Measurement { leg: Leg, step: Size, added: Milliseconds }
 
-// An answer that limits a hop's lasting time: its own, a later hop's or the destination's.
-spec fn limits(seen: Sighting, hop: Int, route: Route) -> Bool {
-  (route.sightings.has(seen) and seen.hop >= hop) or route.arrivals.has(seen)
+// Whether a time limits a hop's lasting time: it's its own, a later hop's or the destination's.
+spec fn limits(time: Milliseconds, hop: Int, route: Route) -> Bool {
+  (any seen in route.sightings { seen.hop >= hop and seen.reply.time == time })
+    or route.time() == time
 }
 
 // Whether the hop has a time, and a later hop or the destination has one to confirm it.
 spec fn is_confirmed(hop: Int, route: Route) -> Bool {
   (any seen in route.sightings { seen.hop == hop and seen.reply.time is not none })
     and ((any seen in route.sightings { seen.hop > hop and seen.reply.time is not none })
-      or any seen in route.arrivals { seen.reply.time is not none })
+      or route.time() is not none)
 }
 
 // The last step before `end` that answered.
@@ -81,17 +82,15 @@ pub fn measure(route: Route) -> List<Measurement> {
     if seen.reply.time is some(time) { total_up_to(seen.hop, result, route) <= time.units }
   }
 
-  claim every arrival in route.arrivals {
-    if arrival.reply.time is some(time) { result.sum(one => one.added.units) <= time.units }
-  }
+  claim if route.time() is some(time) { result.sum(one => one.added.units) <= time.units }
 
   var measured = List<Measurement>(), start: Size = 0
   for end in 1..route.steps.size {
     invariant start == if is_answered(route.steps[end - 1]) { end - 1 } else { end - 2 }
     invariant if start == 0 { measured.is_empty() }
     invariant every one in measured { one.added >= 0 }
-    invariant every seen: Sighting {
-      if limits(seen, route.steps[start].hop, route) and seen.reply.time is some(time) {
+    invariant every time: Milliseconds {
+      if limits(time, route.steps[start].hop, route) {
         measured.sum(one => one.added.units) <= time.units
       }
     }
@@ -121,12 +120,9 @@ fn lasting_time(route: Route, hop: Int) -> Milliseconds? {
   claim (result is not none) == (hop == 0 or is_confirmed(hop, route))
   claim if hop == 0 { result == 0 }
   claim if hop != 0 and result is some(least) {
-    (any seen in route.sightings + route.arrivals {
-      limits(seen, hop, route) and seen.reply.time == least
-    })
-      and every seen: Sighting {
-        if limits(seen, hop, route) and seen.reply.time is some(time) { least <= time }
-      }
+    limits(least, hop, route) and every time: Milliseconds {
+      if limits(time, hop, route) { least <= time }
+    }
   }
 
   if hop == 0 { return 0 }

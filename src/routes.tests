@@ -62,7 +62,7 @@ test "a trace arrives when its destination answers, by any alias" {
 
 test "with no heading, a trace arrives if its last hop answered without an error" {
   expect route_from("ams", "1 192.0.2.1 7 ms").time() == 7
-  expect route_from("ams", each("1 192.0.2.1 7 ms !H", "1 192.0.2.1 7 ms\n2 *")).arrivals.is_empty()
+  expect route_from("ams", each("1 192.0.2.1 7 ms !H", "1 192.0.2.1 7 ms\n2 *")).arrival is none
 }
 
 test "a destination that answers two hops has its quickest time, with a heading or without" {
@@ -73,7 +73,7 @@ test "a destination that answers two hops has its quickest time, with a heading 
 
 test "with no heading, a trace that's caught in a loop hasn't arrived" {
   text = "1 192.0.2.1 1 ms\n2 192.0.2.2 2 ms\n3 192.0.2.1 2 ms\n4 192.0.2.2 3 ms"
-  expect route_from("ams", text).arrivals.is_empty()
+  expect route_from("ams", text).arrival is none
 }
 
 test "a private destination is one server, with a heading or without" {

@@ -94,9 +94,9 @@ pub fn Survey.new(
   }
 
   // Only a healthy trace clears a link. Once any trace has arrived, every healthy one has.
-  claim if any route in result.routes { not route.arrivals.is_empty() } {
+  claim if any route in result.routes { route.arrival is not none } {
     every at, route in result.routes {
-      if result.healths[at] == :healthy { not route.arrivals.is_empty() }
+      if result.healths[at] == :healthy { route.arrival is not none }
     }
   }
 

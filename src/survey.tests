@@ -101,11 +101,10 @@ test "the order of the routers in an mtr row changes no health, time, stretch or
 }
 
 fn has_mixed_row(route: Route) -> Bool {
-  route.arrivals.any(
-    arrival => arrival.reply.is_row_time
-      and route.sightings.any(
-        seen => seen.hop == arrival.hop
-          and not route.arrivals.any(other => other.point == seen.point)
-      )
+  ends = (route.arrival else return false).points
+  route.sightings.any(
+    seen => seen.reply.is_row_time
+      and ends.has(seen.point)
+      and route.sightings.any(other => other.hop == seen.hop and not ends.has(other.point))
   )
 }

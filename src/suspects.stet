@@ -16,10 +16,10 @@ pub data Criteria {
 
 // Returns the health of each route.
 pub fn Criteria.judge_all(self, all: [Route]) -> List<Health> {
-  spec is_reachable = any route in all { not route.arrivals.is_empty() }
+  spec is_reachable = any route in all { route.arrival is not none }
   claim result == all.map(route => @judge(route, is_reachable))
 
-  has_any_arrived = all.any(route => not route.arrivals.is_empty())
+  has_any_arrived = all.any(route => route.has_arrived())
   all.map(route => @judge(route, has_any_arrived))
 }
 
@@ -28,12 +28,13 @@ fn Criteria.judge(self, route: Route, has_any_arrived: Bool) -> Health {
   // unless the user vouches for the location.
   spec is_vouched = @healthy_locations.has(route.location)
   spec is_named = @slow_locations.has(route.location)
-  spec is_timed = any arrival in route.arrivals { arrival.reply.time is not none }
-  spec is_quick = @limit is none or any arrival in route.arrivals {
-    arrival.reply.time is some(taken) and @limit is some(most) and taken <= most
-  }
-
-  spec is_cut_off = has_any_arrived and route.arrivals.is_empty()
+  spec is_timed = route.arrival is some(arrival) and arrival.time is not none
+  spec is_quick = @limit is none
+    or (route.arrival is some(arrival)
+      and arrival.time is some(taken)
+      and @limit is some(most)
+      and taken <= most)
+  spec is_cut_off = has_any_arrived and route.arrival is none
   claim (result == :healthy) == ((is_vouched or (not is_named and is_quick)) and not is_cut_off)
   claim (result == :slow) == (not is_vouched and (is_named or (is_timed and not is_quick)))
 
@@ -42,7 +43,7 @@ fn Criteria.judge(self, route: Route, has_any_arrived: Bool) -> Health {
 
   // If no trace arrived, the server probably ignores probes, and that says nothing about this one.
   // Otherwise the fault may have cut it off, so it clears no link even if it's named healthy.
-  if has_any_arrived and route.arrivals.is_empty() { return :unmeasured }
+  if has_any_arrived and not route.has_arrived() { return :unmeasured }
   if is_named_healthy { return :healthy }
   limit = @limit else return :healthy
 
