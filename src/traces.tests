@@ -66,6 +66,23 @@ test "a damaged trace is refused, with its line" {
   ) fails BadTrace { line_number: 1, problem: :bad_probe }
 }
 
+test "a heading with no hops is only refused once another trace starts, or the file ends" {
+  expect parse("{heading}$\n{each("", "1 *\n", heading)}") fails BadTrace {
+    line_number: 1,
+    problem: :no_hops,
+  }
+
+  expect parse("{heading}$\n2 *\n") fails BadTrace { line_number: 3, problem: :after_prompt }
+}
+
+test "after a prompt, only a file's first trace may start beyond hop 1" {
+  expect parse("$ traceroute -f 2 x\n2 *\n").map(outline) == ["* *"]
+  expect parse("1 *\n$ traceroute -f 2 x\n2 *\n") fails BadTrace {
+    line_number: 3,
+    problem: :after_prompt,
+  }
+}
+
 test "reads mtr reports" {
   traces = parse("""
     Start: 2027-01-08T10:00:00+0000
