@@ -5,23 +5,12 @@
 import ./directory { Directory }
 import ./gaps { Place }
 import ./network { Network }
-import ./routers { Point }
+import ./owners { belongs, place_owner }
 import ./routes { Route }
 
 pub data Band { owner: Text, first_column: Int, last_column: Int }
 
 pub data Columns { count: Int, of_node: List<Int>, bands: List<Band>, band_of_node: List<Int?> }
-
-// Rule 6: whether a place belongs in a band with this owner, or in no band if that's none.
-spec fn belongs(place: Place, owner: Text?, listed: Directory) -> Bool {
-  match place {
-    :known(:router(name)) => owner == listed.router_owner(name)
-    :known(:address(address)) => owner == listed.address_owner(address)
-    :known(:location(_) | :private(_, _)) | :lost(_, _) => owner is none
-    :gap(gap) => owner is none
-      or every end in gap.before + gap.after { point_owner(end, listed) == owner }
-  }
-}
 
 spec fn is_banded_rightly(place: Place, band: Int?, bands: [Band], listed: Directory) -> Bool {
   number = band else return belongs(place, none, listed)
@@ -82,28 +71,6 @@ pub fn assign(merged: Network, all: [Route], listed: Directory) -> Columns {
   }
 
   Columns { count: widths.sum(), of_node, bands, band_of_node }
-}
-
-// Nobody knows whose a silent hop is, so a gap is only put in a band that has both of its ends.
-pub fn place_owner(place: Place, listed: Directory) -> Text? {
-  claim belongs(place, result, listed)
-
-  match place {
-    :known(point) => point_owner(point, listed)
-    :gap(gap) => {
-      owners = (gap.before + gap.after).map(point => point_owner(point, listed))
-      if owners.all(owner => owner == owners[0]) { owners[0] } else { none }
-    }
-    :lost(_, _) => none
-  }
-}
-
-fn point_owner(point: Point, listed: Directory) -> Text? {
-  match point {
-    :router(name) => listed.router_owner(name)
-    :address(address) => listed.address_owner(address)
-    :location(_) | :private(_, _) => none
-  }
 }
 
 // The nodes from which no destination can be reached.

@@ -1,10 +1,10 @@
 // The findings, in sentences.
 import printf
 import ./cards
-import ./columns
 import ./delays { Delay, Range }
 import ./direction
 import ./gaps { Place }
+import ./owners
 import ./parallels { Parallel }
 import ./routes
 import ./survey { Survey }
@@ -115,7 +115,7 @@ fn leg_end(known: Survey, places: [Place], medium: Medium) -> Text {
 
 fn with_owner(known: Survey, place: Place, medium: Medium) -> Text {
   title = medium.write(cards.title(place))
-  owner = columns.place_owner(place, known.directory) else return title
+  owner = owners.place_owner(place, known.directory) else return title
   "{title} ({medium.write(owner)})"
 }
 
