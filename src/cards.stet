@@ -1,16 +1,16 @@
 // The words on each node's card.
 import unicode
 import ./answers { Sighting }
-import ./direction
 import ./gaps { Place }
 import ./routers { Point }
 import ./routes
 import ./survey { Survey }
-import ./traces { Milliseconds }
+import ./wording { Label, Medium, outcome, place_label }
 
 pub type Kind = slow_location | healthy_location | unmeasured_location | router | destination | gap
 
-pub data Card { kind: Kind, title: Text, detail: Text, tooltip: Text }
+// All of its words are ready to draw.
+pub data Card { kind: Kind, title: Label, detail: Label, tooltip: Text }
 
 // A longer host name is shortened on the card. The tooltip has all of it.
 const max_host_length = 18
@@ -20,7 +20,7 @@ const max_rings = 8
 
 pub fn describe(known: Survey) -> List<Card> {
   destinations = routes.destinations(known.routes)
-  names = List.filled_by(known.routes.size, route => known.route_name(route))
+  names = wording.route_names(known)
   var copies = Map<Place, Int>(), cards = List<Card>()
   for place in known.network.places { copies.increment(place) }
 
@@ -33,45 +33,18 @@ pub fn describe(known: Survey) -> List<Card> {
     }
 
     if destinations.has(place) { card.kind = :destination }
-    if copies.get(place) is some(count) and count > 1 { card.detail = "drawn {count} times" }
+    if copies.get(place) is some(count) and count > 1 { card.detail = Label("drawn {count} times") }
     cards.push(card)
   }
 
   cards
 }
 
-pub fn title(place: Place) -> Text {
-  match place {
-    :known(:location(name) | :router(name)) => name
-    :known(:address(address) | :private(_, address)) => "{address}"
-    :gap(gap) => gap_title(gap.length)
-    :lost(_, length) => gap_title(length)
-  }
-}
-
-pub fn gap_title(length: Int) -> Text { length.with_noun("silent hop", "silent hops") }
-
-// Such as "slow, 120.5 ms".
-pub fn outcome(known: Survey, route: Int) -> Text {
-  time = if known.routes[route].arrival is some(arrival) {
-    time_text(arrival.time)
-  } else {
-    "didn't arrive"
-  }
-
-  "{known.healths[route].name}, {time}"
-}
-
-fn time_text(time: Milliseconds?) -> Text {
-  if time is some(exact) { "{figure(exact)} ms" } else { "not timed" }
-}
-
-pub fn figure(time: Milliseconds) -> Text { time.text().without_trailing_zeros() }
-
 fn location_card(known: Survey, node: Int, name: Str, names: [Text]) -> Card {
   own = known.network.routes_through(node)
   slow_count = own.count(route => known.healths[route] == :slow)
   is_measured = own.any(route => known.healths[route] != :unmeasured)
+  detail = if own is [only] { outcome(known, only) } else { "{own.size} traces, {slow_count} slow" }
   Card {
     kind: if slow_count > 0 {
       :slow_location
@@ -80,12 +53,8 @@ fn location_card(known: Survey, node: Int, name: Str, names: [Text]) -> Card {
     } else {
       :unmeasured_location
     },
-    title: name,
-    detail: if own is [only] {
-      outcome(known, only)
-    } else {
-      "{own.size} traces, {slow_count} slow"
-    },
+    title: Label(name),
+    detail: Label(detail),
     tooltip: own.map(route => "{names[route]}: {outcome(known, route)}").join("\n"),
   }
 }
@@ -101,17 +70,17 @@ fn router_card(known: Survey, node: Int, point: Point, names: [Text]) -> Card {
     for sighting in sightings {
       if sighting.hop != hop or sighting.point != point { continue }
       reply = sighting.reply
-      host = if reply.host is some(name) { " ({direction.isolate(name)})" } else { "" }
+      host = if reply.host is some(name) { " ({Medium.picture.write(name)})" } else { "" }
       own_time = if sighting.is_time_in_doubt(router, sightings) { none } else { reply.time }
-      lines.push("{names[route]}, hop {hop}: {reply.address}{host}, {time_text(own_time)}")
+      lines.push("{names[route]}, hop {hop}: {reply.address}{host}, {wording.duration(own_time)}")
       seen.push(sighting)
     }
   }
 
   Card {
     kind: :router,
-    title: title(:known(point)),
-    detail: router_detail(point, seen),
+    title: place_label(:known(point)),
+    detail: Label(router_detail(point, seen)),
     tooltip: lines.join("\n"),
   }
 }
@@ -131,7 +100,12 @@ fn router_detail(point: Point, seen: [Sighting]) -> Text {
 }
 
 fn gap_card(place: Place, detail: Str) -> Card {
-  Card { kind: :gap, title: title(place), detail, tooltip: "No router answered here." }
+  Card {
+    kind: :gap,
+    title: place_label(place),
+    detail: Label(detail),
+    tooltip: "No router answered here.",
+  }
 }
 
 fn rings(count: Int) -> Text {

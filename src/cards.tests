@@ -4,9 +4,10 @@ import ./journeys
 import ./sketches { sketch_survey }
 import ./survey { Location }
 import ./suspects { Criteria }
+import ./traces
 
 fn faces(known: Survey) -> List<Text> {
-  describe(known).map(card => "{card.kind.name}/{card.title}/{card.detail}")
+  describe(known).map(card => "{card.kind.name}/{card.title.text}/{card.detail.text}")
 }
 
 test "cards measure gaps, and say how each trace ended" {
@@ -21,7 +22,7 @@ test "cards measure gaps, and say how each trace ended" {
 
 test "a router that's drawn twice says so, and each card has its own hop" {
   cards = describe(sketch_survey(["a b a z"]))
-  expect cards[1].detail == "drawn 2 times" and cards[3].detail == "drawn 2 times"
+  expect cards[1].detail.text == "drawn 2 times" and cards[3].detail.text == "drawn 2 times"
   expect cards[3].tooltip == "0, hop 3: 192.0.2.97, 3 ms"
 }
 

@@ -1,11 +1,11 @@
 // Draws the network itself as SVG: its bands, highlights, cards and traces.
 import markup
 import ./cards { Card }
-import ./direction { isolate }
 import ./layout { Box, Layout, Level, strand_pitch, text_inset }
 import ./strands { Strand, Style }
 import ./survey { Survey }
 import ./suspects { Health }
+import ./wording
 
 // None of these is yellow, which is kept for highlights.
 const band_colors = [
@@ -43,7 +43,7 @@ fn draw_bands(drawn: Layout) -> List<Html> {
       band_colors[(owners.find(band.owner) else panic("it was just added")) % band_colors.size]
     box = band.box
     parts.push("""
-      <g class="band" fill="{color}">{rectangle(box, 10)}<text class="owner" x="{box.left + 12}" y="{box.top + 19}">{isolate(band.owner)}</text></g>
+      <g class="band" fill="{color}">{rectangle(box, 10)}<text class="owner" x="{box.left + 12}" y="{box.top + 19}">{band.name}</text></g>
 
       """)
   }
@@ -65,13 +65,13 @@ fn draw_highlights(known: Survey, drawn: Layout) -> List<Html> {
 
 fn draw_card(card: Card, box: Box) -> Html {
   x = box.left + text_inset
-  title: Html = "<text class=\"title\" x=\"{x}\" y=\"{box.top + 15}\">{isolate(card.title)}</text>"
-  detail: Html =
-    "<text class=\"detail\" x=\"{x}\" y=\"{box.top + 28}\">{isolate(card.detail)}</text>"
+  title: Html = "<text class=\"title\" x=\"{x}\" y=\"{box.top + 15}\">{card.title.text}</text>"
+  detail: Html = "<text class=\"detail\" x=\"{x}\" y=\"{box.top + 28}\">{card.detail.text}</text>"
   "<g class=\"card {card.kind.name}\"><title>{card.tooltip}</title>{rectangle(box, 6)}{title}{detail}</g>\n"
 }
 
 fn draw_traces(known: Survey, all: [Strand]) -> List<Html> {
+  names = wording.route_names(known)
   var parts = List<Html>()
   for route, strand in all {
     health = known.healths[route]
@@ -90,7 +90,7 @@ fn draw_traces(known: Survey, all: [Strand]) -> List<Html> {
       shapes.push("<circle cx=\"{dot.x}\" cy=\"{dot.y}\" r=\"2\"/>")
     }
 
-    tooltip = "{known.route_name(route)}: {cards.outcome(known, route)}"
+    tooltip = "{names[route]}: {wording.outcome(known, route)}"
     parts.push(
       "<g class=\"trace\" stroke=\"{color}\" fill=\"{color}\"><title>{tooltip}</title>{shapes}</g>\n"
     )

@@ -6,13 +6,15 @@ import ./network { Network }
 import ./rows { Extent, Rows }
 import ./survey { Survey }
 import ./tracks { Tracks }
+import ./wording { Label }
 
 pub data Box { left: Int, top: Int, right: Int, bottom: Int }
 
 // A level part of a line. A course is a list of these, with a curve from each to the next.
 pub data Level { left: Int, right: Int, y: Int }
 
-pub data Band { owner: Text, box: Box }
+// `name` is the owner's, ready to draw.
+pub data Band { owner: Text, box: Box, name: Text }
 
 pub data DelayTag { text: Text, box: Box }
 
@@ -44,8 +46,10 @@ const tag_height = strand_pitch + bundle_spacing - 1
 pub const tag_inset = 4
 
 // All measured text is in a monospace font, whose characters are at most 0.61 of its size wide.
+fn pixels(characters: Int, font_size: Int) -> Int { (characters * font_size * 61).ceil_div(100) }
+
 pub fn text_width(text: Str, font_size: Int) -> Int {
-  (unicode.display_width(text) * font_size * 61).ceil_div(100)
+  pixels(unicode.display_width(text), font_size)
 }
 
 pub fn arrange(known: Survey, faces: [Card]) -> Layout {
@@ -75,6 +79,7 @@ pub fn arrange(known: Survey, faces: [Card]) -> Layout {
       Band {
         owner: band.owner,
         box: Box { left, right: spans[band.last_column].1 + band_margin, top, bottom },
+        name: Label(band.owner).text,
       }
     }),
     delay_tags: delay_tags(labels, courses),
@@ -109,13 +114,13 @@ fn column_widths(grid: Columns, faces: [Card]) -> List<Int> {
   for node, card in faces {
     edit width = widths[grid.of_node[node]]
     width =
-      max(width, max(text_width(card.title, 12), text_width(card.detail, 10)) + 2 * text_inset)
+      max(width, max(pixels(card.title.width, 12), pixels(card.detail.width, 10)) + 2 * text_inset)
   }
 
   for band in grid.bands {
     room = widths[band.first_column..band.last_column + 1].sum()
       + (band.last_column - band.first_column) * min_gutter
-    widths[band.last_column] += max(text_width(band.owner, 12) - room, 0)
+    widths[band.last_column] += max(pixels(Label(band.owner).width, 12) - room, 0)
   }
 
   widths
@@ -127,7 +132,7 @@ type Labels = Map<Int, List<Text>>
 fn delay_labels(known: Survey) -> Labels {
   var labels: Labels = Map()
   for delay in known.delays else [] {
-    labels.get_or_insert(delay.link, []).push("+{cards.figure(delay.added.least)} ms")
+    labels.get_or_insert(delay.link, []).push("+{wording.figure(delay.added.least)} ms")
   }
 
   labels

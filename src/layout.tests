@@ -28,7 +28,7 @@ test "a router is in its owner's band and no other, and nothing hides it" (sampl
   for node, box in drawn.cards {
     expect page.holds(box) and not drawn.cards[..node].any(other => other.overlaps(box))
     around = drawn.bands.filter(band => band.box.overlaps(box))
-    if owner_of(faces[node].title) is some(owner) {
+    if owner_of(faces[node].title.text) is some(owner) {
       expect around is [band] and band.owner == owner and band.box.holds(box)
     } else if faces[node].kind != :gap {
       expect around.is_empty()

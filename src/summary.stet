@@ -1,26 +1,16 @@
 // The findings, in sentences.
 import printf
-import ./cards
 import ./delays { Delay, Range }
-import ./direction
 import ./gaps { Place }
-import ./owners
 import ./parallels { Parallel }
 import ./routes
 import ./survey { Survey }
 import ./suspects { Health, Stretch }
+import ./traces { Milliseconds }
+import ./wording { Medium, figure }
 
 pub const stretches_title = "Stretches that slow locations have in common"
 pub const delays_title = "Where the delay begins"
-
-// Where a sentence is going. The text has a name's exact characters, and the picture isolates it.
-pub type Medium = text | picture
-
-fn Medium.write(self, name: Str) -> Text {
-  if self == :picture { direction.isolate(name) } else { name }
-}
-
-fn Medium.list(self, names: [Text]) -> Text { names.map(name => @write(name)).join(", ") }
 
 // What --text prints.
 pub fn report(known: Survey) -> Text {
@@ -46,7 +36,7 @@ pub fn heading(known: Survey, medium: Medium) -> Text {
   origins = "Routes from {count.with_noun("location", "locations")}"
   match routes.destinations(known.routes).keys() {
     [] => "{origins}, none of which arrived"
-    [only] => "{origins} to {medium.write(cards.title(only))}"
+    [only] => "{origins} to {medium.place(only)}"
     several => "{origins} to {several.size} destinations"
   }
 }
@@ -87,20 +77,20 @@ pub fn stretch(known: Survey, found: Stretch, medium: Medium) -> Text {
 
 // The list of delays, in order, or none if it wasn't asked for.
 pub fn delay_lines(known: Survey, medium: Medium) -> List<Text>? {
-  ranked = (try known.delays)
-    .map(
-      found => (
-        (-found.locations.size, -found.added.most, delay(known, found, :text)),
-        delay(known, found, medium),
-      )
-    )
-    .sorted()
+  ranked =
+    (try known.delays).map(found => (rank(known, found), delay(known, found, medium))).sorted()
   or_none(ranked.map(((_, line)) => line))
+}
+
+// Ties go by the sentence as the text has it, even in the picture. Its isolates would put a
+// right-to-left name elsewhere, and then the two lists would differ.
+fn rank(known: Survey, found: Delay) -> (Int, Milliseconds, Text) {
+  (-found.locations.size, -found.added.most, delay(known, found, :text))
 }
 
 fn delay(known: Survey, found: Delay, medium: Medium) -> Text {
   leg = found.leg
-  silence = if leg.silent_hops > 0 { "{cards.gap_title(leg.silent_hops)} → " } else { "" }
+  silence = if leg.silent_hops > 0 { "{wording.silent_hops(leg.silent_hops)} → " } else { "" }
   course = "{leg_end(known, leg.from, medium)} → {silence}{leg_end(known, leg.to, medium)}"
   usual = if found.healthy is some(times) { " (healthy: {range(times)})" } else { "" }
   "{course} adds {range(found.added)} for {medium.list(found.locations)}{usual}"
@@ -108,20 +98,14 @@ fn delay(known: Survey, found: Delay, medium: Medium) -> Text {
 
 fn leg_end(known: Survey, places: [Place], medium: Medium) -> Text {
   places
-    .sorted_by(place => with_owner(known, place, :text))
-    .map(place => with_owner(known, place, medium))
+    .sorted_by(place => Medium.text.place_with_owner(place, known.directory))
+    .map(place => medium.place_with_owner(place, known.directory))
     .join(" or ")
 }
 
-fn with_owner(known: Survey, place: Place, medium: Medium) -> Text {
-  title = medium.write(cards.title(place))
-  owner = owners.place_owner(place, known.directory) else return title
-  "{title} ({medium.write(owner)})"
-}
-
 fn range(times: Range) -> Text {
-  least = cards.figure(times.least)
-  if times.least == times.most { "{least} ms" } else { "{least} to {cards.figure(times.most)} ms" }
+  least = figure(times.least)
+  if times.least == times.most { "{least} ms" } else { "{least} to {figure(times.most)} ms" }
 }
 
 // Only the picture lists these.
@@ -144,5 +128,5 @@ fn names(known: Survey, nodes: Set<Int>, medium: Medium) -> Text {
 }
 
 fn name(known: Survey, node: Int, medium: Medium) -> Text {
-  medium.write(cards.title(known.network.places[node]))
+  medium.place(known.network.places[node])
 }

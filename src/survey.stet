@@ -2,7 +2,6 @@
 part proofs/survey
 
 import ./delays { Delay }
-import ./direction
 import ./directory { Directory }
 import ./gaps { Place, Step, covers, crosses, is_well_formed }
 import ./network { Link, Network }
@@ -161,12 +160,4 @@ fn routes_of(locations: [Location], listed: Directory) -> List<Route> {
   }
 
   all
-}
-
-// The location's name as the picture has it, with a number if it has several traces.
-pub fn Survey.route_name(self, route: Int) -> Text {
-  location = @routes[route].location
-  name = direction.isolate(location)
-  if @routes.count(other => other.location == location) == 1 { return name }
-  "{name} #{@routes[..route + 1].count(other => other.location == location)}"
 }

@@ -1,10 +1,10 @@
 import random
-import ./cards
 import ./gaps { Place }
 import ./incidents { Incident, Site }
 import ./journeys { Stop }
 import ./routes { Route }
 import ./summary
+import ./wording { Medium }
 
 test "routes have the model's steps and health, and equal places are its equal stops" (seed: u32) {
   incident = if each(false, true) { incidents.mostly_private(seed) } else { Incident(seed) }
@@ -18,7 +18,7 @@ test "routes have the model's steps and health, and equal places are its equal s
     for at, step in route.steps {
       expect step.places.size == expected[number].steps[at].size
       for stop in expected[number].steps[at] {
-        place = step.places.first_where(place => cards.title(place) == stop.title)
+        place = step.places.first_where(place => Medium.text.place(place) == stop.title)
           else panic("{stop.title} is missing")
         expect stops.get_or_insert(place, stop) == stop
         expect places.get_or_insert(stop, place) == place
@@ -38,7 +38,7 @@ fn has_shared_private_hop(known: Survey) -> Bool {
 test "each kind of case is in at least a tenth of the generated incidents" {
   all = List.filled_by(100, seed => Incident(u32(seed)).survey())
   expect all.count(known => known.healths.has(:unmeasured)) >= 10
-  expect all.count(known => known.route_name(0).contains("#")) >= 10
+  expect all.count(known => wording.route_names(known)[0].contains("#")) >= 10
   expect all.count(known => known.network.places.has(:known(:router("core")))) >= 10
   expect all.count(known => known.network.places.any(place => place is :known(:private(_, _))))
     >= 10
