@@ -1,24 +1,7 @@
-import ./directory { Directory }
-import ./sketches { address, letter }
+import ./sketches { letter, sketch_routes }
 
-// Measures a sketch whose routers have times, as in "a=1 b=5|c * z=9". Each leg comes back as its
-// ends, a star for each silent hop, and what it adds.
-fn measured(sketch: Str) -> Text {
-  var text = "traceroute to origin ({address("z")}), 30 hops max\n"
-  for index, hop in sketch.words().list() {
-    text.add("{index + 1} {hop.split('|').map(probe).join(" ")}\n")
-  }
-
-  measure(Route(0, "0", traces.parse(text)[0], Directory())).map(spell).join(", ")
-}
-
-fn probe(word: Str) -> Text {
-  match word.cut('=') {
-    ("*", _) => "*"
-    (router, none) => address(router)
-    (router, some(time)) => "{address(router)} {time} ms"
-  }
-}
+// Each leg comes back as its ends, a star for each silent hop, and what it adds.
+fn measured(sketch: Str) -> Text { measure(sketch_routes([sketch])[0]).map(spell).join(", ") }
 
 fn spell(one: Measurement) -> Text {
   from = one.leg.from.map(letter).sorted().join("|")
@@ -40,7 +23,7 @@ test "the destination's time also limits the hops that come after it" {
 }
 
 test "a hop's time is its quickest answer, from any router" {
-  expect measured("a=2 c=90|b=52|d z=72") == "0>a 2, a>b|c|d 50, b|c|d>z 20"
+  expect measured("a=2 c=90|b=52|d=? z=72") == "0>a 2, a>b|c|d 50, b|c|d>z 20"
 }
 
 test "a leg crosses silence, but doesn't end in it" {
@@ -49,12 +32,12 @@ test "a leg crosses silence, but doesn't end in it" {
 }
 
 test "no leg starts or ends at a hop that has no time, or skips it" {
-  expect measured("a=1 b c=80 z=90") == "0>a 1, c>z 10"
-  expect measured("a * b=80 * c z=90") == ""
+  expect measured("a=1 b=? c=80 z=90") == "0>a 1, c>z 10"
+  expect measured("a=? * b=80 * c=? z=90") == ""
 }
 
 test "without the destination's time, no leg ends at the last timed hop" {
-  expect measured("a=1 b=61 c=300{each("", " * *", " d", " z")}") == "0>a 1, a>b 60"
+  expect measured("a=1 b=61 c=300{each("", " * *", " d=?", " z=?")}") == "0>a 1, a>b 60"
   expect measured("a=1 b=61 c=30 *") == "0>a 1, a>b 29"
   expect measured("a=300") == ""
 }

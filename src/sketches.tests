@@ -1,5 +1,6 @@
 // A short way to write traces in tests. In "a b|c * z", each word is a hop, each letter is a
-// router, | joins the routers of one hop, and * is silence. Every trace is sent to z.
+// router, | joins the routers of one hop, and * is silence. Every trace is sent to z. Hop n answers
+// in n ms, unless the router has a time of its own, as in a=7.5, or gives none, as in a=?.
 import ./directory
 import ./gaps { Place }
 import ./routes { Route }
@@ -7,18 +8,25 @@ import ./survey { Location, Survey }
 import ./suspects { Criteria }
 import ./traces { Milliseconds }
 
-pub fn address(letter: Str) -> Text { "192.0.2.{Int(letter[0])}" }
+fn address(letter: Str) -> Text { "192.0.2.{Int(letter[0])}" }
 
-// The sketch as traceroute would have printed it. Hop n answers in n ms.
-pub fn printed(sketch: Str) -> Text {
+// The sketch as traceroute would have printed it.
+fn printed(sketch: Str) -> Text {
   var text = "traceroute to origin ({address("z")}), 30 hops max\n"
   for index, hop in sketch.words().list() {
-    probes =
-      hop.split('|').map(word => if word == "*" { "*" } else { "{address(word)} {index + 1} ms" })
-    text.add("{index + 1} {probes.join(" ")}\n")
+    text.add("{index + 1} {hop.split('|').map(word => probe(word, index + 1)).join(" ")}\n")
   }
 
   text
+}
+
+fn probe(word: Str, hop: Int) -> Text {
+  match word.cut('=') {
+    ("*", _) => "*"
+    (router, none) => "{address(router)} {hop} ms"
+    (router, some("?")) => address(router)
+    (router, some(time)) => "{address(router)} {time} ms"
+  }
 }
 
 // The routes start from the locations 0, 1, 2 and so on.
