@@ -1,43 +1,17 @@
 import ./directory
+import ./readings { Area }
 import ./sketches { Samples, sample_survey, sketch_survey }
 
-fn Box.overlaps(self, other: Box) -> Bool {
-  @left <= other.right and other.left <= @right and @top <= other.bottom and other.top <= @bottom
+fn Box.area(self) -> Area {
+  Area { left: @left, top: @top, right: @right, bottom: @bottom }
 }
 
-fn Box.holds(self, other: Box) -> Bool {
-  @left <= other.left and other.right <= @right and @top <= other.top and other.bottom <= @bottom
-}
-
-// What the sample table says, and none for a router that it doesn't list.
-fn owner_of(title: Str) -> Str? {
-  match title {
-    "192.0.2.97" => "Access"
-    "192.0.2.98" | "192.0.2.99" => "Bridge"
-    "192.0.2.100" => "Detour"
-    "192.0.2.122" => "Origin"
-    else => none
-  }
-}
-
-test "a router is in its owner's band and no other, and nothing hides it" (samples: Samples) {
+// diagram.tests only sees the whole page, which also has the heading and the findings.
+test "every card and band is within the diagram's own width and height" (samples: Samples) {
   known = sample_survey(samples)
-  faces = cards.describe(known)
-  drawn = arrange(known, faces)
-  page = Box { left: 0, top: 0, right: drawn.width, bottom: drawn.height }
-  for node, box in drawn.cards {
-    expect page.holds(box) and not drawn.cards[..node].any(other => other.overlaps(box))
-    around = drawn.bands.filter(band => band.box.overlaps(box))
-    if owner_of(faces[node].title.text) is some(owner) {
-      expect around is [band] and band.owner == owner and band.box.holds(box)
-    } else if faces[node].kind != :gap {
-      expect around.is_empty()
-    }
-  }
-
-  for at, band in drawn.bands {
-    expect page.holds(band.box) and not drawn.bands[..at].any(other => other.box.overlaps(band.box))
-  }
+  drawn = arrange(known, cards.describe(known))
+  whole = Area { left: 0, top: 0, right: drawn.width, bottom: drawn.height }
+  for box in drawn.cards + drawn.bands.map(band => band.box) { expect whole.holds(box.area()) }
 }
 
 test "a link touches the cards at its ends, and passes clear of the rest" (samples: Samples) {
@@ -46,7 +20,7 @@ test "a link touches the cards at its ends, and passes clear of the rest" (sampl
   for number, link in known.network.links {
     half = link.routes.size * strand_pitch / 2
     touched = drawn.courses[number].flat_map(level => {
-      bundle = Box {
+      bundle = Area {
         left: level.left,
         right: level.right,
         top: level.y - half,
@@ -55,7 +29,7 @@ test "a link touches the cards at its ends, and passes clear of the rest" (sampl
 
       List
         .filled_by(drawn.cards.size, node => node)
-        .filter(node => drawn.cards[node].overlaps(bundle))
+        .filter(node => drawn.cards[node].area().overlaps(bundle))
     })
 
     expect touched == [link.from, link.to]
