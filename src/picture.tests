@@ -3,7 +3,7 @@ import ./incidents { Incident, Recipe, Site }
 import ./journeys { Stop }
 import ./readings { Area, Reading, SeenLink, SeenMark }
 import ./sketches { sketch_survey }
-import ./timings { Stage }
+import ./timings { Leg }
 import ./traces { Milliseconds }
 
 test "a shared stretch has its number in the diagram and in the findings" {
@@ -196,15 +196,15 @@ fn link_under(seen: Reading, tag: SeenMark) -> SeenLink {
 }
 
 // Whether a link is part of the leg. A direct link is never part of one that crosses silence.
-fn is_part_of(stage: Stage, link: SeenLink, stops: [Stop], all: [SeenLink]) -> Bool {
+fn is_part_of(leg: Leg, link: SeenLink, stops: [Stop], all: [SeenLink]) -> Bool {
   (from, to) = (stops[link.0], stops[link.1])
-  if stage.silent_hops == 0 { return stage.from.has(from) and stage.to.has(to) }
+  if leg.silent_hops == 0 { return leg.from.has(from) and leg.to.has(to) }
   from.is_gap
-    and from.title.starts_with("{stage.silent_hops} silent")
+    and from.title.starts_with("{leg.silent_hops} silent")
     and Set.of(all.filter(other => other.1 == link.0).map(other => stops[other.0]))
-      == Set.of(stage.from)
+      == Set.of(leg.from)
     and Set.of(all.filter(other => other.0 == link.0).map(other => stops[other.1]))
-      == Set.of(stage.to)
+      == Set.of(leg.to)
 }
 
 test "each listed leg has one tag with its least delay, on one of its links" (seed: u32) {
@@ -217,13 +217,11 @@ test "each listed leg has one tag with its least delay, on one of its links" (se
 
   placed = seen.delay_tags.map(tag => (tag.text, link_under(seen, tag)))
   for one in findings {
-    expect placed.any(
-      ((text, link)) => text == one.tag and is_part_of(one.stage, link, stops, links)
-    )
+    expect placed.any(((text, link)) => text == one.tag and is_part_of(one.leg, link, stops, links))
   }
 
   for (text, link) in placed {
-    expect findings.any(one => text == one.tag and is_part_of(one.stage, link, stops, links))
+    expect findings.any(one => text == one.tag and is_part_of(one.leg, link, stops, links))
   }
 }
 

@@ -3,32 +3,32 @@
 import ./incidents { Incident }
 import ./journeys { Journey, Stop }
 
-pub data Stage { from: List<Stop>, silent_hops: Int, to: List<Stop> }
+pub data Leg { from: List<Stop>, silent_hops: Int, to: List<Stop> }
 
-pub data Finding { stage: Stage, site_count: Int, greatest: Int, line: Text, tag: Text }
+pub data Finding { leg: Leg, site_count: Int, greatest: Int, line: Text, tag: Text }
 
-data Timing { stage: Stage, added: Int, site: Text, health: Text }
+data Timing { leg: Leg, added: Int, site: Text, health: Text }
 
 // Returns the findings in the order in which they're listed.
 pub fn findings(incident: Incident) -> List<Finding> {
   limit = incident.delay_limit else return []
   all = journeys.of(incident).flat_map(timings_of)
   var found = List<Finding>()
-  for stage in Set.of(all.map(timing => timing.stage)) {
-    own = all.filter(timing => timing.stage == stage)
+  for leg in Set.of(all.map(timing => timing.leg)) {
+    own = all.filter(timing => timing.leg == leg)
     over = own.filter(timing => timing.health == "slow" and timing.added > limit * 1000)
     if over.is_empty() { continue }
     times = over.map(timing => timing.added).sorted()
     usual = own.filter(timing => timing.health == "healthy").map(timing => timing.added).sorted()
     sites = Set.of(over.map(timing => timing.site)).keys().sorted()
 
-    var line = "{spell(stage.from)} → "
-    if stage.silent_hops == 1 { line.add("1 silent hop → ") }
-    if stage.silent_hops > 1 { line.add("{stage.silent_hops} silent hops → ") }
-    line.add("{spell(stage.to)} adds {span(times)} ms for {sites.join(", ")}")
+    var line = "{spell(leg.from)} → "
+    if leg.silent_hops == 1 { line.add("1 silent hop → ") }
+    if leg.silent_hops > 1 { line.add("{leg.silent_hops} silent hops → ") }
+    line.add("{spell(leg.to)} adds {span(times)} ms for {sites.join(", ")}")
     if not usual.is_empty() { line.add(" (healthy: {span(usual)} ms)") }
     found.push(Finding {
-      stage,
+      leg,
       site_count: sites.size,
       greatest: times[times.size - 1],
       line,
@@ -63,11 +63,7 @@ fn timings_of(journey: Journey) -> List<Timing> {
     (some(before), some(after)) = (lasting[start], lasting[end]) else continue
     if journey.time is none and last_timed == end { continue }
     found.push(Timing {
-      stage: Stage {
-        from: journey.hops[start],
-        silent_hops: end - start - 1,
-        to: journey.hops[end],
-      },
+      leg: Leg { from: journey.hops[start], silent_hops: end - start - 1, to: journey.hops[end] },
       added: after - before,
       site: journey.site,
       health: journey.health,
