@@ -41,9 +41,9 @@ fn draw_bands(drawn: Layout) -> List<Html> {
     owners.push_unique(band.owner)
     color =
       band_colors[(owners.find(band.owner) else panic("it was just added")) % band_colors.size]
-    box = band.box
+    caption = band.caption
     parts.push("""
-      <g class="band" fill="{color}">{rectangle(box, 10)}<text class="owner" x="{box.left + 12}" y="{box.top + 19}">{band.name}</text></g>
+      <g class="band" fill="{color}">{rectangle(band.box, 10)}<text class="owner" x="{caption.x}" y="{caption.y}">{caption.text}</text></g>
 
       """)
   }

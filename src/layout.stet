@@ -13,8 +13,10 @@ pub data Box { left: Int, top: Int, right: Int, bottom: Int }
 // A level part of a line. A course is a list of these, with a curve from each to the next.
 pub data Level { left: Int, right: Int, y: Int }
 
-// `name` is the owner's, ready to draw.
-pub data Band { owner: Text, box: Box, name: Text }
+// Words that are ready to draw, with the left end of their baseline.
+pub data Caption { text: Text, x: Int, y: Int }
+
+pub data Band { owner: Text, box: Box, caption: Caption }
 
 pub data DelayTag { text: Text, box: Box }
 
@@ -72,18 +74,24 @@ pub fn arrange(known: Survey, faces: [Card]) -> Layout {
       y = placed.of_track[laid.of_node[node]]
       Box { left, right, top: y - card_extents[node].above, bottom: y + card_extents[node].below }
     }),
-    bands: List.filled_by(grid.bands.size, at => {
-      band = grid.bands[at]
-      (top, bottom) = placed.of_group[at]
-      left = spans[band.first_column].0 - band_margin
-      Band {
-        owner: band.owner,
-        box: Box { left, right: spans[band.last_column].1 + band_margin, top, bottom },
-        name: Label(band.owner).text,
-      }
-    }),
+    bands: List.filled_by(
+      grid.bands.size,
+      at => place_band(grid.bands[at], placed.of_group[at], spans),
+    ),
     delay_tags: delay_tags(labels, courses),
     courses,
+  }
+}
+
+// The owner's name starts at the band's first column. `column_widths` makes the columns wide enough
+// for it, and `rows` leaves it room at the top.
+fn place_band(band: columns.Band, heights: (Int, Int), spans: [(Int, Int)]) -> Band {
+  (top, bottom) = heights
+  (left, right) = (spans[band.first_column].0, spans[band.last_column].1)
+  Band {
+    owner: band.owner,
+    box: Box { left: left - band_margin, right: right + band_margin, top, bottom },
+    caption: Caption { text: Label(band.owner).text, x: left, y: top + rows.owner_baseline },
   }
 }
 
@@ -144,7 +152,7 @@ pub fn delay_tag(text: Str, left: Int, y: Int) -> DelayTag {
   DelayTag { text, box: Box { left, right, top: y - tag_height / 2, bottom: y + tag_height / 2 } }
 }
 
-fn tag_width(text: Str) -> Int { text_width(text, 10) + 2 * tag_inset }
+pub fn tag_width(text: Str) -> Int { text_width(text, 10) + 2 * tag_inset }
 
 // The room for tags just to the right of each column. Links stay level across this lane, and only
 // curve in the gutter beyond it, which is where the stretches' numbers go.

@@ -8,12 +8,19 @@ import ./summary
 import ./survey { Survey }
 
 const style: Html = embed "style.html"
+
+// This is a sheet of its own so that a picture without --delays has nothing of them in it.
 const delay_style: Html = embed "delay_style.html"
+
 const margin = 28
 const min_width = 860
 const line_height = 20
 const min_list_rows = 5
 const badge_radius = 10
+
+// Each sample in the key is this wide, and is centered on a height just above its words' baseline.
+const sample_width = 32
+const sample_y = -4
 
 // How far along a curve a badge may be, best first. Nearer the ends, it could touch a card.
 const badge_percents = [50, 45, 55, 40, 60, 35, 65, 30, 70, 25, 75, 20, 80]
@@ -95,8 +102,7 @@ fn Page.add_key(edit self, known: Survey) {
     (sample_highlight("suspect shared"), "used by several, and no healthy trace"),
   ]
   if known.delays is not none {
-    sample = draw_delay_tag(layout.delay_tag("+ms", 2, -4))
-    entries.push((sample, "delay added here: the least that's listed below"))
+    entries.push((sample_delay_tag(), "delay added here: the least that's listed below"))
   }
 
   var x = 0
@@ -116,11 +122,17 @@ fn Page.add_key(edit self, known: Survey) {
 }
 
 fn sample_line(class: Str, color: Str) -> Html {
-  "<g class=\"sample\" stroke=\"{color}\"><path class=\"{class}\" d=\"M0,-4 H32\"/></g>"
+  "<g class=\"sample\" stroke=\"{color}\"><path class=\"{class}\" d=\"M0,{sample_y} H{sample_width}\"/></g>"
 }
 
 fn sample_highlight(class: Str) -> Html {
-  "<line class=\"{class}\" y1=\"-4\" x2=\"32\" y2=\"-4\"/>"
+  "<line class=\"{class}\" y1=\"{sample_y}\" x2=\"{sample_width}\" y2=\"{sample_y}\"/>"
+}
+
+fn sample_delay_tag() -> Html {
+  text = "+ms"
+  left = (sample_width - layout.tag_width(text)) / 2
+  draw_delay_tag(layout.delay_tag(text, left, sample_y))
 }
 
 fn Page.add_findings(edit self, known: Survey) {

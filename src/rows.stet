@@ -16,8 +16,12 @@ pub data Rows {
   of_group: List<(Int, Int)>,
 }
 
-// There's room at the top of a band for its owner's name.
-const band_padding = Extent { above: 32, below: 12 }
+// There's room at the top of a band for its owner's name, whose baseline is this far down. Below
+// that there's room for a split or rejoin tag, which stands out above its card.
+pub const owner_baseline = 19
+const tag_room = 13
+const band_padding = Extent { above: owner_baseline + tag_room, below: 12 }
+
 const spacing = 14
 const rounds = 120
 
