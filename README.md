@@ -93,7 +93,7 @@ The proofs cover the steps between reading the files and drawing the picture. Th
 - **Unlisted private addresses.** Such an address goes by the last public or listed routers before it. If there are none, or a silent hop lies between, it goes by its location. Two hops with that address are one router exactly when they go by the same routers, or the same location. A destination is the exception: it's one router in all the traces that are headed for it.
 - **Merging.** Two hops share a card only if they're the same router, and two gaps only if they have the same length and the same known ends. The same router or gap gets a second card only where one card couldn't keep every trace running from left to right.
 - **Links.** A trace's links join each of its hops or gaps to the next, and nothing else. So two routers are linked directly only if they answered two hops in a row of some trace. A link is marked for dashes exactly when one of its ends is a gap.
-- **Arriving.** An answer counts as the destination's exactly when it's from one of the trace's destinations, or an alias of one. A named destination is never replaced by a guess. A trace's time is the quickest of those answers, leaving out any mtr row that also has a router that isn't a destination.
+- **Arriving.** A trace has arrived exactly when one of its destinations, or an alias of one, answered. A named destination is never replaced by a guess. A trace's time is the quickest of those answers, leaving out any mtr row that also has a router that isn't a destination.
 - **Slow traces.** A trace is slow exactly when `--slow` names its location or its quickest answer from the destination is over the limit, unless `--healthy` names the location. A location that `--healthy` names is never listed under a stretch or a delay.
 - **Healthy traces.** Any other trace is healthy, except in two cases, where it's unmeasured. One is that it didn't arrive and another trace did, even if `--healthy` names it. The other is that there's a limit, it has no time from its destination, and `--healthy` doesn't name it.
 - **Highlights.** A link is marked for yellow exactly when a slow trace uses it and no healthy trace does, and for deep yellow exactly when those slow traces come from several locations.

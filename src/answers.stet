@@ -46,29 +46,10 @@ pub fn arrival_of(sightings: [Sighting], trace: Trace, directory: Directory) -> 
   claim is_when_it_arrived(result?.time, trace, directory)
 
   ends = trace.destinations().map(address => identify_shared(address, directory))
-  prove every point: Point { ends.has(point) == is_end(point, trace, directory) }
   from_ends = sightings.filter(seen => ends.has(seen.point))
   if from_ends.is_empty() { return none }
-  prove every seen in sightings {
-    (ends.has(seen.point) and not seen.is_time_in_doubt(ends, sightings))
-      == is_destinations_time(seen.reply, trace.hops[seen.hop - 1], trace, directory)
-  }
-
   timed = from_ends.filter(seen => not seen.is_time_in_doubt(ends, sightings))
-  prove every seen in timed {
-    any replies in trace.hops {
-      replies.has(seen.reply) and is_destinations_time(seen.reply, replies, trace, directory)
-    }
-  }
-
-  prove every replies in trace.hops {
-    every reply in replies {
-      if is_destinations_time(reply, replies, trace, directory) {
-        any seen in timed { seen.reply == reply }
-      }
-    }
-  }
-
+  proof timed_are_the_destinations(timed, ends, sightings, trace, directory)
   Arrival {
     points: from_ends.map(seen => seen.point),
     time: timed.filter_map(seen => seen.reply.time).min(),

@@ -16,6 +16,7 @@ pub data Route {
 pub fn Route.new(number: Int, location: Str, trace: Trace, directory: Directory) -> Route {
   claim result.location == location and is_well_formed(result.steps)
   claim covers(result.steps, number, points_by_hop(location, trace, directory))
+  claim answers.are_sightings_of(result.sightings, trace, directory)
   claim answers.is_where_it_arrived(result.arrival, result.sightings, trace, directory)
   claim answers.is_when_it_arrived(result.time(), trace, directory)
 

@@ -1,4 +1,4 @@
-// The terms in which the claims on sightings and arrivals are stated.
+// The terms in which the claims on sightings and arrivals are stated, and a lemma for them.
 part of answers
 
 spec fn is_destination(address: Addr, trace: Trace, directory: Directory) -> Bool {
@@ -77,7 +77,43 @@ spec fn are_seen(replies: [Reply], hop: Int, sightings: [Sighting]) -> Bool {
 }
 
 // Whether each sighting is of one of the trace's replies, and each reply has a sighting.
-spec fn are_sightings_of(sightings: [Sighting], trace: Trace, directory: Directory) -> Bool {
+pub spec fn are_sightings_of(sightings: [Sighting], trace: Trace, directory: Directory) -> Bool {
   (every seen in sightings { is_sighting_of(seen, trace, directory) })
     and every at, replies in trace.hops { are_seen(replies, at + 1, sightings) }
+}
+
+// The sightings whose times count are just the replies whose times are a destination's.
+proof fn timed_are_the_destinations(
+  timed: [Sighting],
+  ends: [Point],
+  sightings: [Sighting],
+  trace: Trace,
+  directory: Directory,
+) {
+  require are_sightings_of(sightings, trace, directory)
+  require every point: Point { ends.has(point) == is_end(point, trace, directory) }
+  require every seen: Sighting {
+    timed.has(seen)
+      == (sightings.has(seen)
+        and ends.has(seen.point)
+        and not seen.is_time_in_doubt(ends, sightings))
+  }
+
+  claim every seen in timed {
+    is_sighting_of(seen, trace, directory)
+      and is_destinations_time(seen.reply, trace.hops[seen.hop - 1], trace, directory)
+  }
+
+  claim every replies in trace.hops {
+    every reply in replies {
+      if is_destinations_time(reply, replies, trace, directory) {
+        any seen in timed { seen.reply == reply }
+      }
+    }
+  }
+
+  prove every seen in sightings {
+    (ends.has(seen.point) and not seen.is_time_in_doubt(ends, sightings))
+      == is_destinations_time(seen.reply, trace.hops[seen.hop - 1], trace, directory)
+  }
 }
