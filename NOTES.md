@@ -44,7 +44,7 @@ These are the ones that neither SPEC.md nor README.md gives.
 ### Arriving
 - A guessed destination is every router of the last hop. There's none if that hop is silent, reported an error such as `!H`, or is in a loop: its address answered earlier, and then only others did.
 - An mtr row's time is always its hop's time. If the row has a destination and some other router, the trace has still arrived, but has no time from that row. If different routers share a row, each one's tooltip says "not timed".
-- An unmeasured trace is gray, and accuses no link. A trace that didn't arrive is unmeasured if any other arrived, at whichever destination, even a guessed one, unless `--slow` names it.
+- An unmeasured trace is gray, and accuses no link. For rule 8, an arrival at any destination counts, even a guessed one.
 
 ### Delays
 - A hop's time is its quickest answer, from any router, so it has one if any of its routers gave one. The location's is 0.
@@ -61,5 +61,5 @@ These are the ones that neither SPEC.md nor README.md gives.
 - A stretch isn't listed or numbered if all of its links are in the stretches above it, as when a trace loops. It's still deep yellow wherever it's drawn.
 - A stretch's number is at the middle of its first link's curve, or as near as it can be without covering another. In a very dense mesh, some may still overlap.
 - Branches of a split that have rejoined count as one from there on. If they meet at several cards, only one of the first is listed.
-- In the picture, a name with right-to-left characters or direction marks is put between Unicode's invisible isolate marks, on cards and in tooltips too. It's never split across lines, and a tab or a line break in it is a space. Sorting ignores the added marks.
+- In the picture, a name with right-to-left characters or direction marks is put between Unicode's invisible isolate marks, on cards and in tooltips too. It's never split across lines, and a tab or a line break in it is a space. Sorting ignores the added marks, and `--text` has none.
 - `--text` always has the part on stretches, even with no slow trace, and never the parallel paths. A control character in a name is replaced, so each finding is one line.

@@ -70,7 +70,7 @@ Busy routers answer late, so a hop's time only counts as far as it lasts: it's t
 - If Best is an mtr report's last column, a file that's cut off inside that figure gives a shorter time.
 - `--healthy` on a location that does cross the fault clears it for everyone, though `--delays` still lists the leg. If no trace arrived and there's no `--slow-over`, so does any location that `--slow` doesn't name, since the server is taken to ignore probes.
 - A trace counts as using every link from the routers of one hop to those of the next. Where both hops have several, a link that doesn't exist can clear a real one.
-- Which private addresses are one router is a guess. An unlisted one is shared wherever it follows the same public or listed routers, and otherwise belongs to its location. So after a silent hop, a location's traces share it even if they're in different carriers' networks, and the table can't tell them apart.
+- Which private addresses are one router is a guess. After a silent hop, a location's traces share an address such as 10.1.1.1 even if they're in different carriers' networks, and the table can't tell them apart.
 
 **These can put the blame in the wrong place:**
 - Times are round trips, so the delay may be on the way back, along a path that the traces don't show.
